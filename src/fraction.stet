@@ -1,0 +1,69 @@
+// Exact fractions of any size.
+import big { Integer, Nat }
+
+// A fraction isn't kept in lowest terms, so compare two with `is_at_most` and not with `==`.
+pub data Fraction { numerator: Integer, denominator: Nat } where not denominator.is_zero()
+
+pub fn Fraction.of(numerator: Int, denominator: u64) -> Fraction {
+  require denominator > 0
+
+  Fraction { numerator: Integer.from_int(numerator), denominator: Nat.from_u64(denominator) }
+}
+
+// Returns the share of `whole` that `part` is.
+pub fn Fraction.share(part: Nat, whole: Nat) -> Fraction {
+  require not whole.is_zero()
+
+  Fraction { numerator: part.to_integer(), denominator: whole }
+}
+
+pub spec fn at_most(a: Fraction, b: Fraction) -> Bool {
+  a.numerator.value() * b.denominator.value() <= b.numerator.value() * a.denominator.value()
+}
+
+pub proof fn at_most_is_transitive(a: Fraction, b: Fraction, c: Fraction) {
+  claim if at_most(a, b) and at_most(b, c) { at_most(a, c) }
+}
+
+pub fn Fraction.is_at_most(self, other: Fraction) -> Bool {
+  claim result == at_most(self, other)
+
+  left = @numerator.mul(other.denominator.to_integer())
+  right = other.numerator.mul(@denominator.to_integer())
+  left.compare(right) <= 0
+}
+
+pub fn Fraction.minus(self, n: Int) -> Fraction {
+  Fraction { ..self, numerator: @numerator.sub(@denominator.to_integer().mul_int(n)) }
+}
+
+pub fn Fraction.to_float(self) -> F64 {
+  @numerator.divide_to_float(@denominator.to_integer()) else panic("the fraction is too large")
+}
+
+// Writes the fraction in lowest terms, as in "-3/4" or "2".
+pub fn Fraction.exact(self) -> Text {
+  common = @numerator.magnitude.gcd(@denominator)
+  sign = if @numerator.negative { "-" } else { "" }
+  top = quotient(@numerator.magnitude, common)
+  bottom = quotient(@denominator, common)
+  if bottom == Nat.from_u64(1) { "{sign}{top}" } else { "{sign}{top}/{bottom}" }
+}
+
+// Rounds to `places` decimal places, with halves away from zero. A fraction that isn't zero keeps
+// its sign however small it is, so that a tiny loss doesn't read as a draw.
+pub fn Fraction.signed_decimal(self, places: Size) -> Text {
+  require places > 0
+
+  doubled = @numerator.magnitude.mul(Nat.from_u64(10).pow(places)).shl(1)
+  rounded = quotient(doubled.add(@denominator), @denominator.shl(1))
+  digits = rounded.decimal().pad_start(places + 1, '0')
+  point = digits.size - places
+  sign = if @numerator.negative { "-" } else if @numerator.is_zero() { "" } else { "+" }
+  "{sign}{digits[..point]}.{digits[point..]}"
+}
+
+// Rounds down.
+pub fn quotient(dividend: Nat, divisor: Nat) -> Nat {
+  (dividend.div_rem(divisor) else panic("the divisor is zero")).quotient
+}
