@@ -17,6 +17,25 @@ pub fn Fraction.share(part: Nat, whole: Nat) -> Fraction {
   Fraction { numerator: part.to_integer(), denominator: whole }
 }
 
+// Reads "1/3", "0.25" or "49.5%" exactly. There's no sign.
+pub fn parse(text: Str) -> Fraction? {
+  if text.cut('/') is (top, some(bottom)) {
+    denominator = try Nat.parse_decimal(bottom)
+    if denominator.is_zero() { return none }
+    return Fraction.share(try Nat.parse_decimal(top), denominator)
+  }
+
+  (number, places_for_percent) = match text.strip_suffix("%") {
+    some(percent) => (percent, 2)
+    none => (text, 0)
+  }
+
+  (units, after_point) = number.cut('.')
+  decimals = after_point else ""
+  digits = try Nat.parse_decimal("{units}{decimals}")
+  Fraction.share(digits, Nat.from_u64(10).pow(decimals.size + places_for_percent))
+}
+
 pub spec fn at_most(a: Fraction, b: Fraction) -> Bool {
   a.numerator.value() * b.denominator.value() <= b.numerator.value() * a.denominator.value()
 }
@@ -33,6 +52,17 @@ pub fn Fraction.is_at_most(self, other: Fraction) -> Bool {
   left.compare(right) <= 0
 }
 
+pub fn Fraction.plus(self, other: Fraction) -> Fraction {
+  left = @numerator.mul(other.denominator.to_integer())
+  right = other.numerator.mul(@denominator.to_integer())
+  Fraction { numerator: left.add(right), denominator: @denominator.mul(other.denominator) }
+}
+
+// Returns one minus the fraction.
+pub fn Fraction.complement(self) -> Fraction {
+  Fraction { ..self, numerator: @denominator.to_integer().sub(@numerator) }
+}
+
 pub fn Fraction.minus(self, n: Int) -> Fraction {
   Fraction { ..self, numerator: @numerator.sub(@denominator.to_integer().mul_int(n)) }
 }
@@ -41,13 +71,19 @@ pub fn Fraction.to_float(self) -> F64 {
   @numerator.divide_to_float(@denominator.to_integer()) else panic("the fraction is too large")
 }
 
+pub fn Fraction.lowest_terms(self) -> Fraction {
+  common = @numerator.magnitude.gcd(@denominator)
+  magnitude = quotient(@numerator.magnitude, common)
+  Fraction {
+    numerator: Integer.from_sign_and_magnitude(@numerator.negative, magnitude),
+    denominator: quotient(@denominator, common),
+  }
+}
+
 // Writes the fraction in lowest terms, as in "-3/4" or "2".
 pub fn Fraction.exact(self) -> Text {
-  common = @numerator.magnitude.gcd(@denominator)
-  sign = if @numerator.negative { "-" } else { "" }
-  top = quotient(@numerator.magnitude, common)
-  bottom = quotient(@denominator, common)
-  if bottom == Nat.from_u64(1) { "{sign}{top}" } else { "{sign}{top}/{bottom}" }
+  Fraction { numerator, denominator } = @lowest_terms()
+  if denominator == Nat.from_u64(1) { "{numerator}" } else { "{numerator}/{denominator}" }
 }
 
 // Rounds to `places` decimal places, with halves away from zero. A fraction that isn't zero keeps

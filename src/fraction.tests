@@ -20,3 +20,12 @@ test "equal fractions are each at most the other" {
   expect Fraction.of(-1, 2).is_at_most(Fraction.of(-2, 4))
   expect Fraction.of(-2, 4).is_at_most(Fraction.of(-1, 2))
 }
+
+expect Fraction.of(1, 6).plus(Fraction.of(1, 3)).exact() == "1/2"
+expect Fraction.of(1, 6).complement().exact() == "5/6"
+
+expect parse("2/6")?.exact() == "1/3"
+expect parse("0.1")?.exact() == "1/10"
+expect parse("49.5%")?.exact() == "99/200"
+expect parse("1")?.exact() == "1"
+expect parse(each("", ".", "%", "1/0", "1/", "-1/2", "+1", "1.2.3", "1/2%", "1e3", "half")) is none
