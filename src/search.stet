@@ -1,0 +1,74 @@
+// Tries every short order of a lesson's games, to find the one with the highest expected fortune.
+import ./distribution { Distribution }
+import ./fraction { Fraction, at_most, at_most_is_transitive }
+import ./games { Turns }
+import ./lessons { Lesson }
+import ./orders { Order, is_order }
+
+pub type MaxLength = Size where it >= 1
+
+pub data Trial { order: Order, expected: Fraction }
+
+pub type Search { pub readonly trials: List<Trial>, pub readonly best: Trial }
+  claim @trials.has(@best)
+  claim every trial in @trials { at_most(trial.expected, @best.expected) }
+
+pub fn expected_fortune(lesson: Lesson, order: Order, turns: Turns) -> Fraction {
+  var distribution = Distribution.certain(lesson.start)
+  for played in 0..turns {
+    distribution = distribution.after(orders.next_game(lesson.games, order, played))
+  }
+
+  distribution.expected_fortune()
+}
+
+// A tie goes to the order that's tried first, so the best is never a repetition of a shorter one.
+pub fn run(lesson: Lesson, turns: Turns, max_length: MaxLength) -> Search {
+  // Every order is tried, and nothing else is.
+  claim every order: Order {
+    result.trials.any(trial => trial.order == order)
+      == (is_order(order, lesson.games.size) and order.size <= max_length)
+  }
+
+  claim every trial in result.trials {
+    trial.expected == expected_fortune(lesson, trial.order, turns)
+  }
+
+  trials = orders.up_to(max_length, lesson.games.size).map(order => {
+    Trial { order, expected: expected_fortune(lesson, order, turns) }
+  })
+
+  Search { best: trials[find_best(trials)], trials }
+}
+
+fn find_best(trials: [Trial]) -> Size {
+  require trials.size > 0
+  claim result < trials.size
+  claim every trial in trials { at_most(trial.expected, trials[result].expected) }
+
+  var best: Size = 0
+  for at, trial in trials {
+    invariant best < trials.size
+    invariant every earlier in trials[..at] { at_most(earlier.expected, trials[best].expected) }
+
+    if not trial.expected.is_at_most(trials[best].expected) {
+      prove every earlier in trials[..at] { at_most(earlier.expected, trial.expected) } by {
+        at_most_is_transitive(earlier.expected, trials[best].expected, trial.expected)
+      }
+
+      best = at
+    }
+  }
+
+  best
+}
+
+// Returns each game's trial by itself.
+pub fn Search.alone(self) -> List<Trial> { @trials.filter(trial => trial.order.size == 1) }
+
+// Returns the trials from best to worst, leaving out repetitions of shorter orders.
+pub fn Search.ranking(self) -> List<Trial> {
+  var ranked = @trials.filter(trial => not orders.is_repetition(trial.order))
+  ranked.sort_with((a, b) => not a.expected.is_at_most(b.expected))
+  ranked
+}

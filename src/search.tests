@@ -1,0 +1,80 @@
+const parrondo: Str = embed "../examples/parrondo.games"
+
+fn ranked_names(text: Str, turns: Turns, max_length: MaxLength) -> List<Text> {
+  lesson = lessons.parse(text)
+  found = run(lesson, turns, max_length)
+  expect found.ranking()[0] == found.best
+  found.ranking().map(trial => orders.name(lesson.games, trial.order))
+}
+
+test "Parrondo's games lose alone, and ABABB wins the most, as the literature says" {
+  found = run(lessons.parse(parrondo), 40, 5)
+  expect found.alone().map(trial => trial.expected.numerator.sign()) == [-1, -1]
+  expect found.best.order == [0, 1, 0, 1, 1]
+  expect found.best.expected.numerator.sign() == 1
+}
+
+test "a tie goes to the shortest order, and then to the game that's defined first" {
+  twins = "game B\nalways: lose 1\ngame A\nalways: lose 1"
+  expect ranked_names(twins, 3, 2) == ["B", "A", "BA", "AB"]
+}
+
+test "a lead that's too small for a float still decides" {
+  close = """
+    game A
+      always: win 1 at 0.4, else lose 1
+    game B
+      always: win 1 at 0.400000000000000000000000000001, else lose 1
+    """
+  expect ranked_names(close, 3, 2) == ["B", "BA", "AB", "A"]
+}
+
+// The model follows every path of wins and losses by itself, and never merges two.
+type Sixths = Int where 0 <= it <= 6
+type Stake = Int where 1 <= it <= 3
+type FewTurns = Int where 1 <= it <= 5
+type NearZero = Int where -3 <= it <= 3
+
+data Coin { wins: Sixths, gain: Stake, loss: Stake }
+data ModelGame { on_multiples: Coin, after_loss: Coin, otherwise: Coin }
+
+fn Coin.written(self) -> Text { "win {@gain} at {@wins}/6, else lose {@loss}" }
+
+fn ModelGame.written(self, name: Str) -> Text {
+  """
+    game {name}
+    if fortune mod 3 = 0: {@on_multiples.written()}
+    if just lost: {@after_loss.written()}
+    otherwise: {@otherwise.written()}
+    """
+}
+
+// Returns the expected fortune after these games, times 6 for each of them.
+fn model_total(schedule: [ModelGame], fortune: Int, just_lost: Bool) -> Int {
+  game = schedule.first() else return fortune
+  coin = if fortune % 3 == 0 {
+    game.on_multiples
+  } else if just_lost {
+    game.after_loss
+  } else {
+    game.otherwise
+  }
+
+  coin.wins * model_total(schedule[1..], fortune + coin.gain, false)
+    + (6 - coin.wins) * model_total(schedule[1..], fortune - coin.loss, true)
+}
+
+test "every trial matches a model that follows each path" (
+  a: ModelGame,
+  b: ModelGame,
+  start: NearZero,
+  turns: FewTurns,
+) {
+  found = run(lessons.parse("start {start}\n{a.written("A")}\n{b.written("B")}"), turns, 3)
+  expect found.trials.size == 14
+  for trial in found.trials {
+    schedule = List.filled_by(turns, turn => [a, b][trial.order[turn % trial.order.size]])
+    expected = Fraction.of(model_total(schedule, start, false), u64(Int(6).pow(turns)))
+    expect trial.expected.exact() == expected.exact()
+  }
+}
