@@ -52,7 +52,7 @@ pub fn Fraction.is_at_most(self, other: Fraction) -> Bool {
   left.compare(right) <= 0
 }
 
-pub fn Fraction.plus(self, other: Fraction) -> Fraction {
+pub fn Fraction.plus(take self, other: Fraction) -> Fraction {
   left = @numerator.mul(other.denominator.to_integer())
   right = other.numerator.mul(@denominator.to_integer())
   Fraction { numerator: left.add(right), denominator: @denominator.mul(other.denominator) }

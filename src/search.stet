@@ -5,7 +5,20 @@ import ./games { Turns }
 import ./lessons { Lesson }
 import ./orders { Order, is_order }
 
-pub type MaxLength = Size where it >= 1
+// What counts as a short search. Every trial is kept, so a much larger one would fill the memory.
+pub type MaxLength = Int where 1 <= it <= 20
+pub const max_orders = 1_000_000
+
+pub fn is_short(lesson: Lesson, max_length: MaxLength) -> Bool {
+  var total = 0, of_this_length = 1
+  for _ in 0..max_length {
+    of_this_length *= lesson.games.size
+    total += of_this_length
+    if total > max_orders { return false }
+  }
+
+  true
+}
 
 pub data Trial { order: Order, expected: Fraction }
 

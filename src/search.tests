@@ -7,6 +7,9 @@ fn ranked_names(text: Str, turns: Turns, max_length: MaxLength) -> List<Text> {
   found.ranking().map(trial => orders.name(lesson.games, trial.order))
 }
 
+expect is_short(lessons.parse(parrondo), 18)
+expect not is_short(lessons.parse(parrondo), 19)
+
 test "Parrondo's games lose alone, and ABABB wins the most, as the literature says" {
   found = run(lessons.parse(parrondo), 40, 5)
   expect found.alone().map(trial => trial.expected.numerator.sign()) == [-1, -1]

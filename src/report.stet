@@ -1,0 +1,59 @@
+// What the command prints.
+import unicode
+import ./games { Turns }
+import ./lessons { Lesson }
+import ./orders
+import ./search { MaxLength, Search, Trial }
+
+const orders_listed = 5
+
+// Winning and losing are measured from the start, which needn't be zero.
+table Prospect | verb: Str {
+  losing       | "loses"
+  fair         | "breaks even"
+  winning      | "wins"
+}
+
+fn prospect(lesson: Lesson, trial: Trial) -> Prospect {
+  gain = trial.expected.minus(lesson.start).numerator
+  if gain.negative { :losing } else if gain.is_zero() { :fair } else { :winning }
+}
+
+// Says in one sentence what the search found.
+pub fn verdict(lesson: Lesson, found: Search) -> Text {
+  best = orders.name(lesson.games, found.best.order)
+  outlook = prospect(lesson, found.best)
+  if outlook != :winning {
+    "No order that was tried wins. The best is {best}, which {outlook.verb}."
+  } else if found.best.order.size == 1 {
+    "Game {best} wins by itself, and no order that was tried beats it."
+  } else if found.alone().all(trial => prospect(lesson, trial) == :losing) {
+    "Every game loses by itself, yet repeating {best} wins."
+  } else {
+    "Repeating {best} wins, and beats every game by itself."
+  }
+}
+
+pub fn summary(lesson: Lesson, found: Search, turns: Turns, max_length: MaxLength) -> Text {
+  tried = found.trials.size.with_noun("order", "orders")
+  """
+    Expected fortune after {turns.with_noun("turn", "turns")}, starting from {lesson.start}
+
+    Each game alone:
+    {trial_table(lesson, found.alone())}
+    Best of {tried}, up to length {max_length}:
+    {trial_table(lesson, found.ranking().first_items(orders_listed))}
+    {verdict(lesson, found)}
+
+    """
+}
+
+fn trial_table(lesson: Lesson, trials: [Trial]) -> Text {
+  rows = trials.map(trial => {
+    name = orders.name(lesson.games, trial.order)
+    row: List<Text> = ["  {name}", trial.expected.signed_decimal(4), prospect(lesson, trial).verb]
+    row
+  })
+
+  unicode.format_table(rows, [:left, :right])
+}
