@@ -115,7 +115,7 @@ pub fn Distribution.fortunes(self) -> List<(Int, Fraction)> {
   by_fortune.keys().sorted().map(fortune => (fortune, Fraction.share(by_fortune[fortune], @whole)))
 }
 
-spec fn weight_at(weights: Map<State, Nat>, state: State) -> Int {
+pub spec fn weight_at(weights: Map<State, Nat>, state: State) -> Int {
   if weights.get(state) is some(weight) { weight.value() } else { 0 }
 }
 

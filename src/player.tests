@@ -1,0 +1,30 @@
+import ./lessons
+
+fn changes(outcomes: Str, seed: Int, turns: Size) -> List<Int> {
+  game = lessons.parse("game A\nalways: {outcomes}").games[0]
+  var player = Player.new(0, seed)
+  List.filled_by(turns, _ => {
+    before = player.state.fortune
+    player.play(game)
+    player.state.fortune - before
+  })
+}
+
+test "an outcome with no chance never happens, wherever it's listed" (seed: Int) {
+  outcomes = "win 9 at 0, win 1 at 1/2, lose 9 at 0, lose 1 at 1/2, else stay"
+  expect changes(outcomes, seed, 20).all(change => change.abs() == 1)
+}
+
+test "a seed always gives the same player, and another seed gives another" {
+  coin = "win 1 at 1/2, else lose 1"
+  expect changes(coin, 1, 50) == changes(coin, 1, 50)
+  expect changes(coin, 1, 50) != changes(coin, 2, 50)
+}
+
+// The margins are over four standard deviations.
+test "outcomes come up as often as their chances say" {
+  third = each("1/3", "0.333333333333333333333333333333")
+  seen = changes("win 1 at {third}, stay at 1/2, else lose 1", 7, 6000)
+  expect (seen.count(change => change == 1) - 2000).abs() < 160
+  expect (seen.count(change => change == 0) - 3000).abs() < 160
+}
