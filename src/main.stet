@@ -5,7 +5,7 @@ import system
 import ./games { Turns }
 import ./lessons { Lesson }
 import ./report
-import ./search { MaxLength }
+import ./search { MaxLength, Search }
 
 const parrondo: Str = embed "../examples/parrondo.games"
 
@@ -14,10 +14,12 @@ data Options {
   file: cli.File?,
   turns: Turns = 40,      // how many turns to play
   length: MaxLength = 5,  // try every order of up to N games
+  seed: Int = 1,          // chooses the sample player's luck
+  exact: Bool,            // also print every fortune's exact probability after each turn
 }
 
 Options is cli.Cli {
-  file as "FILE", turns as "-t --turns", length as "-l --length"
+  file as "FILE", turns as "-t --turns", length as "-l --length", seed as "-s --seed"
 }
 
 type Failure { exit_code: u8, message: Text }
@@ -38,11 +40,21 @@ fn run(options: Options) {
   }
 
   found = search.run(lesson, options.turns, options.length)
-  io.with_stdout(
-    print => print(report.summary(lesson, found, options.turns, options.length))
-  ) catch e {
+  print_report(lesson, found, options) catch e {
     fail Failure { exit_code: 3, message: "the output is incomplete: {e}" }
   }
+}
+
+fn print_report(lesson: Lesson, found: Search, options: Options) {
+  io.with_stdout(print => {
+    if options.exact {
+      for trial in found.compared() {
+        report.print_turns(lesson, trial.order, options.turns, options.seed, print)
+      }
+    }
+
+    print(report.summary(lesson, found, options.turns, options.length))
+  })
 }
 
 fn main() -> u8 {

@@ -39,6 +39,39 @@ test "the summary ranks the orders" with scenarios {
   })
 }
 
+test "--exact prints every turn of each game alone, and of the best order" with scenarios {
+  turns = """
+    Order A, turn 1, game A: expected fortune 3/4
+      0  1/4
+      1  3/4  <- the player
+
+    Order A, turn 2, game A: expected fortune -9/16
+      -1  3/4   <- the player
+       0  1/16
+       1  3/16
+
+    Order B, turn 1, game B: expected fortune -2
+      -2  1  <- the player
+
+    Order B, turn 2, game B: expected fortune -4
+      -4  1  <- the player
+
+    Order AB, turn 1, game A: expected fortune 3/4
+      0  1/4
+      1  3/4  <- the player
+
+    Order AB, turn 2, game B: expected fortune 1
+      -2  1/4
+       2  3/4  <- the player
+
+
+    """
+  with_tool(() => {
+    expect run_command("parity -t 2 -l 2 --exact")
+      == CommandResult { stdout: turns + parity_summary }
+  })
+}
+
 test "with no file, it plays Parrondo's games" with scenarios {
   with_tool(() => {
     expect run_command("").stdout.contains("Every game loses by itself, yet repeating ABABB wins.")

@@ -1,9 +1,11 @@
 // What the command prints.
+import io
 import unicode
 import ./games { Turns }
 import ./lessons { Lesson }
-import ./orders
+import ./orders { Order }
 import ./search { MaxLength, Search, Trial }
+import ./session { Session }
 
 const orders_listed = 5
 
@@ -56,4 +58,34 @@ fn trial_table(lesson: Lesson, trials: [Trial]) -> Text {
   })
 
   unicode.format_table(rows, [:left, :right])
+}
+
+// Prints the exact probability of every possible fortune after each turn.
+pub fn print_turns(
+  lesson: Lesson,
+  order: Order,
+  turns: Turns,
+  seed: Int,
+  print: fn([u8]) fails io.Error,
+) {
+  name = orders.name(lesson.games, order)
+  var session = Session.new(lesson.start, seed)
+  for played in 0..turns {
+    game = orders.next_game(lesson.games, order, played)
+    session.play(game)
+    expected = session.distribution.expected_fortune().exact()
+    print("Order {name}, turn {played + 1}, game {game.name}: expected fortune {expected}\n")
+    print(fortune_table(session))
+    print("\n")
+  }
+}
+
+fn fortune_table(session: Session) -> Text {
+  rows = session.distribution.fortunes().map(((fortune, chance)) => {
+    var row: List<Text> = ["  {fortune}", chance.exact()]
+    if fortune == session.player.state.fortune { row.push("<- the player") }
+    row
+  })
+
+  unicode.format_table(rows, [:right])
 }
