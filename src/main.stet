@@ -4,14 +4,17 @@ import io
 import system
 import ./games { Turns }
 import ./lessons { Lesson }
+import ./picture
 import ./report
 import ./search { MaxLength, Search }
 
 const parrondo: Str = embed "../examples/parrondo.games"
 
-// Finds the best repeating order of the betting games in FILE. With no FILE, it plays Parrondo's.
+// Finds the best repeating order of the betting games in FILE, and animates it beside each game
+// alone. With no FILE, it plays Parrondo's games.
 data Options {
   file: cli.File?,
+  out: cli.File?,         // where to save the animation (chance.svg by default)
   turns: Turns = 40,      // how many turns to play
   length: MaxLength = 5,  // try every order of up to N games
   seed: Int = 1,          // chooses the sample player's luck
@@ -19,7 +22,11 @@ data Options {
 }
 
 Options is cli.Cli {
-  file as "FILE", turns as "-t --turns", length as "-l --length", seed as "-s --seed"
+  file as "FILE",
+  out as "-o --out",
+  turns as "-t --turns",
+  length as "-l --length",
+  seed as "-s --seed"
 }
 
 type Failure { exit_code: u8, message: Text }
@@ -40,8 +47,25 @@ fn run(options: Options) {
   }
 
   found = search.run(lesson, options.turns, options.length)
+  save_picture(picture.draw(lesson, found, options.turns, options.seed), options)
   print_report(lesson, found, options) catch e {
     fail Failure { exit_code: 3, message: "the output is incomplete: {e}" }
+  }
+}
+
+fn save_picture(svg: Str, options: Options) {
+  out: Path = if options.out is some(named) { named.path() } else { "chance.svg" }
+  {
+    if options.file is some(input) and io.is_same_file(input.path(), out) {
+      fail Failure {
+        exit_code: 2,
+        message: "the picture would overwrite the games: choose another --out",
+      }
+    }
+
+    io.save(out, svg)
+  } catch io.Error(e) {
+    fail Failure { exit_code: 3, message: "{e}" }
   }
 }
 

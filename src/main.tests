@@ -1,5 +1,5 @@
 // These tests run the real main on a simulated machine.
-import server/scenarios { CommandResult, run_command }
+import server/scenarios { CommandResult, read_file, run_command }
 
 const parity = """
   game A: pays on even fortunes
@@ -91,5 +91,30 @@ test "bad input is refused" with scenarios {
     expect run_command("--length 0").exit_code == 2
     expect run_command("--length 19").stderr
       == "chance: that's over 1,000,000 orders: choose a smaller --length\n"
+  })
+}
+
+fn saved(path: Str) -> Text { read_file(path) else panic("{path} wasn't saved") }
+
+test "the picture compares the best order with each game alone" with scenarios {
+  with_tool(() => {
+    expect run_command("parity -t 2 -l 2").exit_code == 0
+    expect saved("chance.svg").contains(each(">A alone<", ">B alone<", ">AB, repeated<"))
+  })
+}
+
+test "a description can't break the picture" with scenarios {
+  with_tool(() => {
+    scenarios.write_file("odd", "game A: <b> & \u{1}\nalways: stay")
+    expect run_command("odd --out odd.svg").exit_code == 0
+    expect saved("odd.svg").contains("&lt;b&gt; &amp; \u{fffd}")
+  })
+}
+
+test "the picture never replaces the games, and a failed save is reported" with scenarios {
+  with_tool(() => {
+    expect run_command("parity -t 2 --out ./parity").exit_code == 2
+    expect saved("parity") == parity
+    expect run_command("parity -t 2 --out missing/a.svg").exit_code == 3
   })
 }

@@ -1,0 +1,101 @@
+// Lays out the animated SVG: a tank for each game alone, and one for the best order.
+import markup
+import ./film
+import ./games { Turns }
+import ./lessons { Lesson }
+import ./orders { Order }
+import ./report
+import ./search { Search }
+import ./staging { Grid }
+import ./tank { Tank }
+
+const style: Html = embed "style.html"
+
+const picture_width = 1280
+const header_height = 92
+const footer_height = 40
+const margin = 20
+const gap = 10
+const card_width = 850
+
+// What a card needs above its tank's brim and below its floor.
+const above_tank = 78
+const below_tank = 34
+
+const best_color = "#2fe0b5"
+const game_colors: List<Text> = ["#4aa8ff", "#b48cff", "#ff8fa8", "#ffab66", "#9fd468", "#8fd8f0"]
+
+fn color_of(order: Order) -> Text {
+  if order is [game] { game_colors[game % game_colors.size] } else { best_color }
+}
+
+pub fn draw(lesson: Lesson, found: Search, turns: Turns, seed: Int) -> Text {
+  films = found.compared().map(trial => film.record(lesson, trial.order, turns, seed))
+  plan = staging.plan(films)
+  card_height = max(220, 660 / films.size)
+  tank_height = F64(card_height - gap - above_tank - below_tank)
+  tanks = (take films).map(shown => Tank.new(shown, plan, tank_height))
+  height = header_height + tanks.size * card_height + footer_height
+
+  var cards = List<Html>()
+  for at, shown in tanks {
+    contents = card(lesson, shown, shown.film.order == found.best.order, at, card_height - gap)
+    cards.push(
+      "<g transform='translate({margin} {header_height + at * card_height})'>{contents}</g>\n"
+    )
+  }
+
+  verdict = report.verdict(lesson, found)
+  svg: Html = """
+    <svg xmlns="http://www.w3.org/2000/svg" viewBox="0 0 {picture_width} {height}" role="img">
+    <title>{verdict}</title>
+    {style}
+    <rect width="{picture_width}" height="{height}" fill="#091324"/>
+    <text class="title" x="{margin + 4}" y="44">Chance poured like water</text>
+    <text x="{margin + 4}" y="71">{verdict}</text>
+    {cards}
+    <text class="tick" x="{margin + 4}" y="{height - 22}">{legend(plan.grid)}</text>
+    </svg>
+
+    """
+  svg.xml()
+}
+
+fn legend(grid: Grid) -> Text {
+  columns = if grid.stride == grid.step {
+    "Each column is a fortune"
+  } else {
+    "Each column is {grid.stride / grid.step} fortunes, from its label up"
+  }
+
+  "{columns}, and its water is the chance of holding it. Tails under 0.1% may be out of view."
+}
+
+fn card(lesson: Lesson, shown: Tank, is_best: Bool, id: Int, height: Int) -> Html {
+  color = color_of(shown.film.order)
+  floor = height - below_tank
+  """
+    <rect class="card" width="{card_width}" height="{height}" rx="12"/>
+    {heading(lesson, shown.film.order, is_best)}
+    <linearGradient id="water{id}" x2="0" y2="1"><stop stop-color="{color}" stop-opacity="0.45"/><stop offset="0.9" stop-color="{color}"/><stop offset="1" stop-color="#eaf7ff"/></linearGradient>
+    <g transform="translate(52 {floor})">
+    <clipPath id="tank{id}"><rect y="{-floor}" width="{tank.width}" height="{floor}"/></clipPath>
+    {shown.scenery()}
+    <g clip-path="url(#tank{id})">{shown.water("url(#water{id})")}</g>
+    <path class="floor" d="M0 1H{tank.width}"/>
+    </g>
+    """
+}
+
+fn heading(lesson: Lesson, order: Order, is_best: Bool) -> Html {
+  name = orders.name(lesson.games, order)
+  (title, note) = if order is [game] {
+    ("{name} alone{if is_best { " (the best)" } else { "" }}", lesson.games[game].description)
+  } else {
+    ("{name}, repeated", "the best order")
+  }
+
+  """
+    <text x="16" y="27"><tspan class="heading" fill="{color_of(order)}">{title}</tspan><tspan class="note" dx="12">{note}</tspan></text>
+    """
+}

@@ -1,0 +1,11 @@
+<style>
+  text { font-family: "Helvetica Neue", Helvetica, Arial, sans-serif; font-size: 14px; fill: #e6eef8 }
+  .title { font-size: 26px; font-weight: bold }
+  .heading { font-size: 18px; font-weight: bold }
+  .note { fill: #9db1cb }
+  .tick { font-size: 12px; fill: #9db1cb }
+  .card { fill: #111f36 }
+  .glass { stroke: #fff; stroke-opacity: 0.045; fill: none }
+  .grid { stroke: #fff; stroke-opacity: 0.1; fill: none }
+  .floor { stroke: #5b7295; stroke-width: 2; fill: none }
+</style>

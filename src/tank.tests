@@ -1,0 +1,26 @@
+import ./lessons
+
+fn tank_of(outcomes: Str, turns: Int) -> Tank {
+  shown = film.record(lessons.parse("game A\nalways: {outcomes}"), [0], turns, 1)
+  Tank.new(shown, staging.plan([shown]), 100.0)
+}
+
+test "a column's height is its probability once each turn has settled" {
+  tank = tank_of("win 1 at 1/4, else lose 1", 2)
+  expect [-2, -1, 0, 1, 2].map(column => tank.level_track(column).final_value())
+    == ["0.5625", "0", "0.375", "0", "0.0625"]
+  expect tank.level_during(1, 0, 0.0) == 1.0
+  expect tank.level_during(1, 0, drained) == 0.0
+  expect tank.level_during(1, 1, first_landing) == 0.0
+  expect tank.level_during(1, 1, settled) == 0.25
+}
+
+test "no column overflows its glass" {
+  tank =
+    tank_of(each("stay", "win 1 at 1/2, else lose 1", "win 3 at 1/9, stay at 1/2, else lose 2"), 30)
+  for camera in tank.cameras {
+    for turn in camera.scene.turns.low - 1..=camera.scene.turns.high {
+      for _, chance in tank.levels[turn] { expect camera.y(chance) >= -100.0 }
+    }
+  }
+}
