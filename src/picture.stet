@@ -4,6 +4,8 @@ import ./film
 import ./games { Turns }
 import ./lessons { Lesson }
 import ./orders { Order }
+import ./palette
+import ./pouring
 import ./report
 import ./search { Search }
 import ./staging { Grid }
@@ -21,13 +23,6 @@ const card_width = 850
 // What a card needs above its tank's brim and below its floor.
 const above_tank = 78
 const below_tank = 34
-
-const best_color = "#2fe0b5"
-const game_colors: List<Text> = ["#4aa8ff", "#b48cff", "#ff8fa8", "#ffab66", "#9fd468", "#8fd8f0"]
-
-fn color_of(order: Order) -> Text {
-  if order is [game] { game_colors[game % game_colors.size] } else { best_color }
-}
 
 pub fn draw(lesson: Lesson, found: Search, turns: Turns, seed: Int) -> Text {
   films = found.compared().map(trial => film.record(lesson, trial.order, turns, seed))
@@ -72,16 +67,20 @@ fn legend(grid: Grid) -> Text {
 }
 
 fn card(lesson: Lesson, shown: Tank, is_best: Bool, id: Int, height: Int) -> Html {
-  color = color_of(shown.film.order)
+  color = palette.of(shown.film.order)
   floor = height - below_tank
   """
     <rect class="card" width="{card_width}" height="{height}" rx="12"/>
     {heading(lesson, shown.film.order, is_best)}
-    <linearGradient id="water{id}" x2="0" y2="1"><stop stop-color="{color}" stop-opacity="0.45"/><stop offset="0.9" stop-color="{color}"/><stop offset="1" stop-color="#eaf7ff"/></linearGradient>
+    <linearGradient id="water{id}" x2="0" y2="1"><stop stop-color="{color.deep}"/><stop offset="0.85" stop-color="{color.main}"/><stop offset="1" stop-color="{color.spray}"/></linearGradient>
+    <linearGradient id="jet{id}" x2="0" y2="1"><stop stop-color="{color.spray}"/><stop offset="0.6" stop-color="{color.main}"/></linearGradient>
     <g transform="translate(52 {floor})">
     <clipPath id="tank{id}"><rect y="{-floor}" width="{tank.width}" height="{floor}"/></clipPath>
     {shown.scenery()}
-    <g clip-path="url(#tank{id})">{shown.water("url(#water{id})")}</g>
+    <g clip-path="url(#tank{id})">
+    <g class="jets" stroke="url(#jet{id})">{pouring.draw(shown)}</g>
+    {shown.water("url(#water{id})")}
+    </g>
     <path class="floor" d="M0 1H{tank.width}"/>
     </g>
     """
@@ -96,6 +95,6 @@ fn heading(lesson: Lesson, order: Order, is_best: Bool) -> Html {
   }
 
   """
-    <text x="16" y="27"><tspan class="heading" fill="{color_of(order)}">{title}</tspan><tspan class="note" dx="12">{note}</tspan></text>
+    <text x="16" y="27"><tspan class="heading" fill="{palette.of(order).main}">{title}</tspan><tspan class="note" dx="12">{note}</tspan></text>
     """
 }

@@ -8,4 +8,5 @@
   .glass { stroke: #fff; stroke-opacity: 0.045; fill: none }
   .grid { stroke: #fff; stroke-opacity: 0.1; fill: none }
   .floor { stroke: #5b7295; stroke-width: 2; fill: none }
+  .jets { fill: none; stroke-linecap: round; stroke-opacity: 0.85 }
 </style>

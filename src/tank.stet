@@ -12,8 +12,8 @@ const glass_share = 0.88
 
 // During a turn every column drains, while what has left it lands in others. These are fractions of
 // the turn, which ends with a rest.
-pub const first_landing = 0.3
-pub const drained = 0.55
+pub const first_landing = 0.22
+pub const drained = 0.63
 pub const settled = 0.85
 
 // How a scene looks in one tank. `ceiling` is the probability that fills a column to the brim.
