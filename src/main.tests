@@ -118,3 +118,14 @@ test "the picture never replaces the games, and a failed save is reported" with 
     expect run_command("parity -t 2 --out missing/a.svg").exit_code == 3
   })
 }
+
+test "the seed alone decides the picture" with scenarios {
+  with_tool(() => {
+    for arguments in ["-s 5 -o first", "-s 5 -o again", "-s -6 -o other"] {
+      expect run_command("-t 9 -l 2 {arguments}").exit_code == 0
+    }
+
+    expect saved("first") == saved("again")
+    expect saved("first").replace("seed 5", "seed -6") != saved("other")
+  })
+}

@@ -3,6 +3,7 @@ import markup
 import ./film
 import ./games { Turns }
 import ./lessons { Lesson }
+import ./markers
 import ./orders { Order }
 import ./palette
 import ./pouring
@@ -49,21 +50,23 @@ pub fn draw(lesson: Lesson, found: Search, turns: Turns, seed: Int) -> Text {
     <text class="title" x="{margin + 4}" y="44">Chance poured like water</text>
     <text x="{margin + 4}" y="71">{verdict}</text>
     {cards}
-    <text class="tick" x="{margin + 4}" y="{height - 22}">{legend(plan.grid)}</text>
+    <text class="tick" x="{margin + 4}" y="{height - 22}">{legend(plan.grid, seed)}</text>
     </svg>
 
     """
   svg.xml()
 }
 
-fn legend(grid: Grid) -> Text {
+fn legend(grid: Grid, seed: Int) -> Text {
   columns = if grid.stride == grid.step {
     "Each column is a fortune"
   } else {
     "Each column is {grid.stride / grid.step} fortunes, from its label up"
   }
 
-  "{columns}, and its water is the chance of holding it. Tails under 0.1% may be out of view."
+  "{columns}, and its water is the chance of being there. The dashed line is the start, "
+    + "the wedge is the expected fortune, and the duck is one player (seed {seed}). "
+    + "Tails under 0.1% may be out of view."
 }
 
 fn card(lesson: Lesson, shown: Tank, is_best: Bool, id: Int, height: Int) -> Html {
@@ -82,6 +85,9 @@ fn card(lesson: Lesson, shown: Tank, is_best: Bool, id: Int, height: Int) -> Htm
     {shown.water("url(#water{id})")}
     </g>
     <path class="floor" d="M0 1H{tank.width}"/>
+    {markers.start_line(shown)}
+    {markers.expected_fortune(shown)}
+    {markers.duck(shown)}
     </g>
     """
 }

@@ -9,4 +9,5 @@
   .grid { stroke: #fff; stroke-opacity: 0.1; fill: none }
   .floor { stroke: #5b7295; stroke-width: 2; fill: none }
   .jets { fill: none; stroke-linecap: round; stroke-opacity: 0.85 }
+  .start { stroke: #fff; stroke-opacity: 0.45; stroke-dasharray: 3 4; fill: none }
 </style>
