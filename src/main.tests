@@ -99,7 +99,8 @@ fn saved(path: Str) -> Text { read_file(path) else panic("{path} wasn't saved") 
 test "the picture compares the best order with each game alone" with scenarios {
   with_tool(() => {
     expect run_command("parity -t 2 -l 2").exit_code == 0
-    expect saved("chance.svg").contains(each(">A alone<", ">B alone<", ">AB, repeated<"))
+    expect saved("chance.svg")
+      .contains(each(">A alone<", ">B alone<", ">Best order<", "expected</tspan> +1.0000"))
   })
 }
 

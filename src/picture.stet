@@ -1,10 +1,10 @@
 // Lays out the animated SVG: a tank for each game alone, and one for the best order.
 import markup
+import ./captions
 import ./film
 import ./games { Turns }
 import ./lessons { Lesson }
 import ./markers
-import ./orders { Order }
 import ./palette
 import ./pouring
 import ./report
@@ -35,7 +35,7 @@ pub fn draw(lesson: Lesson, found: Search, turns: Turns, seed: Int) -> Text {
 
   var cards = List<Html>()
   for at, shown in tanks {
-    contents = card(lesson, shown, shown.film.order == found.best.order, at, card_height - gap)
+    contents = card(lesson, shown, at, card_height - gap)
     cards.push(
       "<g transform='translate({margin} {header_height + at * card_height})'>{contents}</g>\n"
     )
@@ -49,6 +49,7 @@ pub fn draw(lesson: Lesson, found: Search, turns: Turns, seed: Int) -> Text {
     <rect width="{picture_width}" height="{height}" fill="#091324"/>
     <text class="title" x="{margin + 4}" y="44">Chance poured like water</text>
     <text x="{margin + 4}" y="71">{verdict}</text>
+    <g transform="translate({picture_width - margin - 4} 44)">{captions.turn_counter(plan)}</g>
     {cards}
     <text class="tick" x="{margin + 4}" y="{height - 22}">{legend(plan.grid, seed)}</text>
     </svg>
@@ -69,12 +70,13 @@ fn legend(grid: Grid, seed: Int) -> Text {
     + "Tails under 0.1% may be out of view."
 }
 
-fn card(lesson: Lesson, shown: Tank, is_best: Bool, id: Int, height: Int) -> Html {
+fn card(lesson: Lesson, shown: Tank, id: Int, height: Int) -> Html {
   color = palette.of(shown.film.order)
   floor = height - below_tank
   """
     <rect class="card" width="{card_width}" height="{height}" rx="12"/>
-    {heading(lesson, shown.film.order, is_best)}
+    <g transform="translate(16 28)">{captions.heading(lesson, shown.film, shown.staging)}</g>
+    <g transform="translate({card_width - 18} 28)">{captions.readout(shown.film, shown.staging)}</g>
     <linearGradient id="water{id}" x2="0" y2="1"><stop stop-color="{color.deep}"/><stop offset="0.85" stop-color="{color.main}"/><stop offset="1" stop-color="{color.spray}"/></linearGradient>
     <linearGradient id="jet{id}" x2="0" y2="1"><stop stop-color="{color.spray}"/><stop offset="0.6" stop-color="{color.main}"/></linearGradient>
     <g transform="translate(52 {floor})">
@@ -89,18 +91,5 @@ fn card(lesson: Lesson, shown: Tank, is_best: Bool, id: Int, height: Int) -> Htm
     {markers.expected_fortune(shown)}
     {markers.duck(shown)}
     </g>
-    """
-}
-
-fn heading(lesson: Lesson, order: Order, is_best: Bool) -> Html {
-  name = orders.name(lesson.games, order)
-  (title, note) = if order is [game] {
-    ("{name} alone{if is_best { " (the best)" } else { "" }}", lesson.games[game].description)
-  } else {
-    ("{name}, repeated", "the best order")
-  }
-
-  """
-    <text x="16" y="27"><tspan class="heading" fill="{palette.of(order).main}">{title}</tspan><tspan class="note" dx="12">{note}</tspan></text>
     """
 }

@@ -10,4 +10,5 @@
   .floor { stroke: #5b7295; stroke-width: 2; fill: none }
   .jets { fill: none; stroke-linecap: round; stroke-opacity: 0.85 }
   .start { stroke: #fff; stroke-opacity: 0.45; stroke-dasharray: 3 4; fill: none }
+  .playing { fill: #fff; fill-opacity: 0.1; stroke: #fff; stroke-opacity: 0.6 }
 </style>
