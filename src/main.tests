@@ -99,8 +99,15 @@ fn saved(path: Str) -> Text { read_file(path) else panic("{path} wasn't saved") 
 test "the picture compares the best order with each game alone" with scenarios {
   with_tool(() => {
     expect run_command("parity -t 2 -l 2").exit_code == 0
-    expect saved("chance.svg")
-      .contains(each(">A alone<", ">B alone<", ">Best order<", "expected</tspan> +1.0000"))
+    expect saved("chance.svg").contains(
+      each(
+        ">A alone<",
+        ">B alone<",
+        ">Best order<",
+        ">Best of 6 orders<",
+        "expected</tspan> +1.0000",
+      )
+    )
   })
 }
 

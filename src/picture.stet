@@ -1,15 +1,17 @@
 // Lays out the animated SVG: a tank for each game alone, and one for the best order.
 import markup
 import ./captions
-import ./film
+import ./chart
+import ./film { Film }
 import ./games { Turns }
 import ./lessons { Lesson }
 import ./markers
+import ./orders
 import ./palette
 import ./pouring
 import ./report
 import ./search { Search }
-import ./staging { Grid }
+import ./staging { Grid, Staging }
 import ./tank { Tank }
 
 const style: Html = embed "style.html"
@@ -20,6 +22,9 @@ const footer_height = 40
 const margin = 20
 const gap = 10
 const card_width = 850
+const side_width = picture_width - 2 * margin - card_width - gap
+const chart_card_height = 430
+const ranking_card_height = 210
 
 // What a card needs above its tank's brim and below its floor.
 const above_tank = 78
@@ -28,6 +33,7 @@ const below_tank = 34
 pub fn draw(lesson: Lesson, found: Search, turns: Turns, seed: Int) -> Text {
   films = found.compared().map(trial => film.record(lesson, trial.order, turns, seed))
   plan = staging.plan(films)
+  side = side_cards(lesson, found, films, plan)
   card_height = max(220, 660 / films.size)
   tank_height = F64(card_height - gap - above_tank - below_tank)
   tanks = (take films).map(shown => Tank.new(shown, plan, tank_height))
@@ -51,6 +57,7 @@ pub fn draw(lesson: Lesson, found: Search, turns: Turns, seed: Int) -> Text {
     <text x="{margin + 4}" y="71">{verdict}</text>
     <g transform="translate({picture_width - margin - 4} 44)">{captions.turn_counter(plan)}</g>
     {cards}
+    <g transform="translate({margin + card_width + gap} {header_height})">{side}</g>
     <text class="tick" x="{margin + 4}" y="{height - 22}">{legend(plan.grid, seed)}</text>
     </svg>
 
@@ -92,4 +99,33 @@ fn card(lesson: Lesson, shown: Tank, id: Int, height: Int) -> Html {
     {markers.duck(shown)}
     </g>
     """
+}
+
+fn side_cards(lesson: Lesson, found: Search, films: [Film], plan: Staging) -> Html {
+  """
+    <rect class="card" width="{side_width}" height="{chart_card_height}" rx="12"/>
+    <text class="heading" x="16" y="28">Expected gain</text>
+    <g transform="translate(62 78)">{chart.draw(films, lesson.start, plan)}</g>
+    <g transform="translate(0 {chart_card_height + gap})">
+    <rect class="card" width="{side_width}" height="{ranking_card_height}" rx="12"/>
+    <text class="heading" x="16" y="28">Best of {found.trials.size.with_noun("order", "orders")}</text>
+    <text class="note" x="16" y="50">by expected fortune after {plan.turns.with_noun("turn", "turns")}</text>
+    {ranking_rows(lesson, found)}
+    </g>
+    """
+}
+
+fn ranking_rows(lesson: Lesson, found: Search) -> List<Html> {
+  var rows = List<Html>()
+  for at, trial in found.ranking().first_items(report.orders_listed) {
+    y = 84 + at * 26
+    is_drawn = at == 0 or trial.order.size == 1
+    color = if is_drawn { palette.of(trial.order).main } else { "#e6eef8" }
+    rows.push("""
+      <text x="16" y="{y}"><tspan fill="{color}" letter-spacing="1.5">{orders.name(lesson.games, trial.order)}</tspan></text>
+      <text x="{side_width - 18}" y="{y}" text-anchor="end"><tspan fill="{color}">{trial.expected.signed_decimal(4)}</tspan></text>
+      """)
+  }
+
+  rows
 }

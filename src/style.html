@@ -11,4 +11,5 @@
   .jets { fill: none; stroke-linecap: round; stroke-opacity: 0.85 }
   .start { stroke: #fff; stroke-opacity: 0.45; stroke-dasharray: 3 4; fill: none }
   .playing { fill: #fff; fill-opacity: 0.1; stroke: #fff; stroke-opacity: 0.6 }
+  .curves { fill: none; stroke-width: 2.2; stroke-linejoin: round }
 </style>

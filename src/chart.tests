@@ -1,0 +1,25 @@
+import ./lessons
+
+fn labels(gains_seen: [F64]) -> Text {
+  axis = Axis.covering(gains_seen)
+  List
+    .filled_by(axis.high - axis.low + 1, at => label(F64(axis.low + at) * axis.step, axis.places))
+    .join(" ")
+}
+
+expect labels([-0.87, 2.93]) == "-1 0 +1 +2 +3"
+expect labels([-0.011]) == "-0.012 -0.01 -0.008 -0.006 -0.004 -0.002 0"
+expect labels([2_400_000.0]) == "0 +500k +1M +1.5M +2M +2.5M"
+expect labels([0.0]) == "-1 0 +1"
+
+test "every gain is inside the plot" (a: Int, b: Int, divisor: u32) {
+  seen: List<F64> = [F64(a) / (F64(divisor) + 1.0), F64(b) / (F64(divisor) + 1.0)]
+  axis = Axis.covering(seen)
+  expect axis.high - axis.low <= 8
+  expect seen.all(gain => -0.001 < axis.y(gain) < height + 0.001)
+}
+
+test "a curve shows the gain since the start" {
+  films = [film.record(lessons.parse("start 50\ngame A\nalways: lose 1"), [0], 2, 1)]
+  expect draw(films, 50, staging.plan(films)).text().contains("d='M0 0L148 155L296 310'")
+}
