@@ -34,7 +34,7 @@ pub fn readout(film: Film, staging: Staging) -> List<Html> {
   for_each_frame(staging, drained, turn => {
     frame = film.frames[turn]
     """
-      <text text-anchor="end"><tspan class="note">duck</tspan> {frame.player}<tspan class="note" dx="14">expected</tspan> {frame.expected.signed_decimal(4)}</text>
+      <text text-anchor="end"><tspan class="note">duck</tspan> {frame.player}<tspan class="note" dx="14">expected</tspan> {frame.expected.decimal(4)}</text>
       """
   })
 }

@@ -10,7 +10,7 @@ test "each frame has its own readout, and only the last is seen without animatio
   readouts = readout(shown, staging.plan([shown])).map(html => html.xml())
   expect readouts.map(text => text.starts_with("<g>")) == [false, false, false, true]
   expect readouts[0].contains("expected</tspan> 0.0000")
-  expect readouts[3].contains("duck</tspan> 6<") and readouts[3].contains("+6.0000")
+  expect readouts[3].contains("duck</tspan> 6<") and readouts[3].contains(" 6.0000")
 }
 
 test "the box goes back to the first letter when the order repeats" {

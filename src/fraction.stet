@@ -86,16 +86,16 @@ pub fn Fraction.exact(self) -> Text {
   if denominator == Nat.from_u64(1) { "{numerator}" } else { "{numerator}/{denominator}" }
 }
 
-// Rounds to `places` decimal places, with halves away from zero. A fraction that isn't zero keeps
-// its sign however small it is, so that a tiny loss doesn't read as a draw.
-pub fn Fraction.signed_decimal(self, places: Size) -> Text {
+// Rounds to `places` decimal places, with halves away from zero. A negative fraction keeps its
+// sign however small it is, so that a tiny loss doesn't read as a draw.
+pub fn Fraction.decimal(self, places: Size) -> Text {
   require places > 0
 
   doubled = @numerator.magnitude.mul(Nat.from_u64(10).pow(places)).shl(1)
   rounded = quotient(doubled.add(@denominator), @denominator.shl(1))
   digits = rounded.decimal().pad_start(places + 1, '0')
   point = digits.size - places
-  sign = if @numerator.negative { "-" } else if @numerator.is_zero() { "" } else { "+" }
+  sign = if @numerator.negative { "-" } else { "" }
   "{sign}{digits[..point]}.{digits[point..]}"
 }
 

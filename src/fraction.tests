@@ -4,11 +4,11 @@ expect Fraction.of(0, 7).exact() == "0"
 expect Fraction.of(1, 4).minus(1).exact() == "-3/4"
 expect Fraction.of(-3, 4).to_float() == -0.75
 
-expect Fraction.of(2, 3).signed_decimal(4) == "+0.6667"
-expect Fraction.of(-25, 2).signed_decimal(2) == "-12.50"
-expect Fraction.of(-1, 8).signed_decimal(2) == "-0.13"
-expect Fraction.of(0, 5).signed_decimal(2) == "0.00"
-expect Fraction.of(-1, 1000).signed_decimal(2) == "-0.00"
+expect Fraction.of(2, 3).decimal(4) == "0.6667"
+expect Fraction.of(-25, 2).decimal(2) == "-12.50"
+expect Fraction.of(-1, 8).decimal(2) == "-0.13"
+expect Fraction.of(0, 5).decimal(2) == "0.00"
+expect Fraction.of(-1, 1000).decimal(2) == "-0.00"
 
 test "fractions that no float tells apart are still ordered" {
   larger = Fraction.of(Int.max_value(), u64(Int.max_value()) - 1)

@@ -24,7 +24,7 @@ const parity_summary = """
     B  -4.0000  loses
 
   Best of 6 orders, up to length 2:
-    AB  +1.0000  wins
+    AB   1.0000  wins
     A   -0.5625  loses
     BA  -1.2500  loses
     B   -4.0000  loses
@@ -105,7 +105,7 @@ test "the picture compares the best order with each game alone" with scenarios {
         ">B alone<",
         ">Best order<",
         ">Best of 6 orders<",
-        "expected</tspan> +1.0000",
+        "expected</tspan> 1.0000",
       )
     )
   })

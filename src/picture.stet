@@ -123,7 +123,7 @@ fn ranking_rows(lesson: Lesson, found: Search) -> List<Html> {
     color = if is_drawn { palette.of(trial.order).main } else { "#e6eef8" }
     rows.push("""
       <text x="16" y="{y}"><tspan fill="{color}" letter-spacing="1.5">{orders.name(lesson.games, trial.order)}</tspan></text>
-      <text x="{side_width - 18}" y="{y}" text-anchor="end"><tspan fill="{color}">{trial.expected.signed_decimal(4)}</tspan></text>
+      <text x="{side_width - 18}" y="{y}" text-anchor="end"><tspan fill="{color}">{trial.expected.decimal(4)}</tspan></text>
       """)
   }
 

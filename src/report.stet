@@ -53,7 +53,7 @@ pub fn summary(lesson: Lesson, found: Search, turns: Turns, max_length: MaxLengt
 fn trial_table(lesson: Lesson, trials: [Trial]) -> Text {
   rows = trials.map(trial => {
     name = orders.name(lesson.games, trial.order)
-    row: List<Text> = ["  {name}", trial.expected.signed_decimal(4), prospect(lesson, trial).verb]
+    row: List<Text> = ["  {name}", trial.expected.decimal(4), prospect(lesson, trial).verb]
     row
   })
 

@@ -81,3 +81,12 @@ test "every trial matches a model that follows each path" (
     expect trial.expected.exact() == expected.exact()
   }
 }
+
+const streaks: Str = embed "../examples/streaks.games"
+
+test "games that only see the last result can lose alone and win together" {
+  lesson = lessons.parse(streaks)
+  found = run(lesson, 12, 4)
+  expect found.alone().all(trial => trial.expected.minus(lesson.start).numerator.negative)
+  expect found.best.expected.minus(lesson.start).numerator.sign() == 1
+}
