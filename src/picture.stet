@@ -18,13 +18,13 @@ const style: Html = embed "style.html"
 
 const picture_width = 1280
 const header_height = 92
-const footer_height = 40
+const footer_height = 52
 const margin = 20
 const gap = 10
 const card_width = 850
 const side_width = picture_width - 2 * margin - card_width - gap
 const chart_card_height = 430
-const ranking_card_height = 210
+const ranking_row_height = 26
 
 // What a card needs above its tank's brim and below its floor.
 const above_tank = 78
@@ -33,8 +33,8 @@ const below_tank = 34
 pub fn draw(lesson: Lesson, found: Search, turns: Turns, seed: Int) -> Text {
   films = found.compared().map(trial => film.record(lesson, trial.order, turns, seed))
   plan = staging.plan(films)
-  side = side_cards(lesson, found, films, plan)
   card_height = max(220, 660 / films.size)
+  side = side_cards(lesson, found, films, plan, films.size * card_height - gap)
   tank_height = F64(card_height - gap - above_tank - below_tank)
   tanks = (take films).map(shown => Tank.new(shown, plan, tank_height))
   height = header_height + tanks.size * card_height + footer_height
@@ -58,23 +58,19 @@ pub fn draw(lesson: Lesson, found: Search, turns: Turns, seed: Int) -> Text {
     <g transform="translate({picture_width - margin - 4} 44)">{captions.turn_counter(plan)}</g>
     {cards}
     <g transform="translate({margin + card_width + gap} {header_height})">{side}</g>
-    <text class="tick" x="{margin + 4}" y="{height - 22}">{legend(plan.grid, seed)}</text>
+    <g transform="translate({margin + 4} {height - footer_height + 14})">{legend(plan.grid, seed)}</g>
     </svg>
 
     """
   svg.xml()
 }
 
-fn legend(grid: Grid, seed: Int) -> Text {
-  columns = if grid.stride == grid.step {
-    "Each column is a fortune"
-  } else {
-    "Each column is {grid.stride / grid.step} fortunes, from its label up"
-  }
-
-  "{columns}, and its water is the chance of being there. The dashed line is the start, "
-    + "the wedge is the expected fortune, and the duck is one player (seed {seed}). "
-    + "Tails under 0.1% may be out of view."
+fn legend(grid: Grid, seed: Int) -> Html {
+  fortunes = (grid.stride / grid.step).with_noun("fortune", "fortunes")
+  """
+    <text class="tick">Each column holds {fortunes}, and its water is the chance of being there. Tails under 0.1% may be out of view.</text>
+    <text class="tick" y="18">The dashed line is the start, the wedge is the expected fortune, and the duck is one player, with seed {seed}.</text>
+    """
 }
 
 fn card(lesson: Lesson, shown: Tank, id: Int, height: Int) -> Html {
@@ -101,24 +97,25 @@ fn card(lesson: Lesson, shown: Tank, id: Int, height: Int) -> Html {
     """
 }
 
-fn side_cards(lesson: Lesson, found: Search, films: [Film], plan: Staging) -> Html {
+fn side_cards(lesson: Lesson, found: Search, films: [Film], plan: Staging, height: Int) -> Html {
+  ranking_height = height - chart_card_height - gap
   """
     <rect class="card" width="{side_width}" height="{chart_card_height}" rx="12"/>
     <text class="heading" x="16" y="28">Expected gain</text>
     <g transform="translate(62 78)">{chart.draw(films, lesson.start, plan)}</g>
     <g transform="translate(0 {chart_card_height + gap})">
-    <rect class="card" width="{side_width}" height="{ranking_card_height}" rx="12"/>
+    <rect class="card" width="{side_width}" height="{ranking_height}" rx="12"/>
     <text class="heading" x="16" y="28">Best of {found.trials.size.with_noun("order", "orders")}</text>
     <text class="note" x="16" y="50">by expected fortune after {plan.turns.with_noun("turn", "turns")}</text>
-    {ranking_rows(lesson, found)}
+    {ranking_rows(lesson, found, (ranking_height - 76) / ranking_row_height)}
     </g>
     """
 }
 
-fn ranking_rows(lesson: Lesson, found: Search) -> List<Html> {
+fn ranking_rows(lesson: Lesson, found: Search, count: Size) -> List<Html> {
   var rows = List<Html>()
-  for at, trial in found.ranking().first_items(report.orders_listed) {
-    y = 84 + at * 26
+  for at, trial in found.ranking().first_items(count) {
+    y = 84 + at * ranking_row_height
     is_drawn = at == 0 or trial.order.size == 1
     color = if is_drawn { palette.of(trial.order).main } else { "#e6eef8" }
     rows.push("""

@@ -7,7 +7,7 @@ import ./orders { Order }
 import ./search { MaxLength, Search, Trial }
 import ./session { Session }
 
-pub const orders_listed = 5
+const orders_listed = 5
 
 // Winning and losing are measured from the start, which needn't be zero.
 table Prospect | verb: Str {

@@ -134,8 +134,9 @@ fn Tank.fortune_axis(self, camera: Camera) -> List<Html> {
   for column in columns.low..=columns.high {
     fortune = grid.lowest_fortune(column)
     if fortune.floor_div(grid.stride) % spacing != 0 { continue }
+    x = camera.x(grid.position(F64(fortune - grid.origin)))
     labels.push("""
-      <text class="tick" x="{number(camera.x(F64(column)))}" y="24" text-anchor="middle">{fortune}</text>
+      <text class="tick" x="{number(x)}" y="24" text-anchor="middle">{fortune}</text>
       """)
   }
 

@@ -24,3 +24,12 @@ test "no column overflows its glass" {
     }
   }
 }
+
+test "in a column of several fortunes, a label stands where its own fortune is" {
+  tank = tank_of("win 35 at 1/37, else lose 1", 60)
+  camera = tank.cameras[0]
+  expect tank.staging.grid.stride == 5
+  expect tank.fortune_axis(camera).any(label => {
+    label.text().contains("x=\"{number(camera.x(-0.4))}\"") and label.text().contains(">0<")
+  })
+}
