@@ -8,3 +8,8 @@ set -eu
 "$PROGRAM" --turns 60 --length 8 > out
 grep -qF 'Best of 510 orders' out
 grep -qF 'yet repeating ABABB wins' out
+
+# The longest search that two games allow, and a long run.
+"$PROGRAM" --turns 2 --length 18 | grep -qF 'Best of 524,286 orders'
+"$PROGRAM" --turns 300 --length 3 --out long.svg > out
+grep -qF 'Turn 300 of 300' long.svg
