@@ -15,3 +15,20 @@
    player.
 5. A game whose chances don't add up to one is refused, and never quietly mended.
 6. The picture shows the numbers that were computed.
+
+## Other rules
+- An order wins if its expected fortune ends above the start, and loses if it ends below.
+- A tie goes to the shorter order, and then to the one whose games are defined earlier in the file.
+- A repetition such as ABAB is tried and counted, but is left out of the ranking.
+- The games don't have to lose. If one of them is best alone, it isn't drawn a second time.
+- A fortune may go below zero, and `mod` is never negative, so -1 mod 3 is 2.
+- On the first turn, and after `stay`, neither `just won` nor `just lost` holds.
+- A "short" search has orders of at most 20 games, and at most a million of them. A larger one is
+  refused.
+- Amounts are within a billion of zero, and there are at most a billion turns, so that a fortune
+  can't overflow.
+- Each tank's player starts from the same seed.
+- The tanks share their columns, but each has its own vertical scale. If over 96 columns would be
+  needed, each holds several fortunes. Jets that are too thin to see aren't drawn.
+- The picture shows the first 60 characters of a description.
+- The picture replaces any file with its name, except the file of games.
