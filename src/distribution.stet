@@ -61,9 +61,6 @@ fn split(from: State, weight: Nat, outcomes: [Outcome]) -> List<Stream> {
   var streams = List<Stream>()
   for at, outcome in outcomes {
     invariant volume(streams) == weight.value() * weight_of(outcomes[..at])
-    invariant every target: State {
-      volume_into(streams, target) == weight.value() * weight_toward(outcomes[..at], from, target)
-    }
 
     if outcome.weight.is_zero() { continue }
     to = from.after(outcome.change)

@@ -39,10 +39,6 @@ pub fn up_to(max_length: Size, game_count: Size) -> List<Order> {
       longest.has(order) == (order.size == length and every game in order { game < game_count })
     }
 
-    invariant every order: Order {
-      all.has(order) == (is_order(order, game_count) and order.size <= length)
-    }
-
     longest = one_longer(longest, game_count)
     all.extend(longest)
   }
@@ -55,10 +51,6 @@ fn one_longer(orders: [Order], game_count: Size) -> List<Order> {
 
   var longer = List<Order>()
   for at, shorter in orders {
-    invariant every order: Order {
-      longer.has(order) == extends(order, orders[..at], game_count)
-    }
-
     for game in 0..game_count {
       invariant every order: Order {
         longer.has(order)

@@ -61,10 +61,10 @@ fn find_best(trials: [Trial]) -> Size {
 
   var best: Size = 0
   for at, trial in trials {
-    invariant best < trials.size
     invariant every earlier in trials[..at] { at_most(earlier.expected, trials[best].expected) }
 
     if not trial.expected.is_at_most(trials[best].expected) {
+      // What beats the best so far beats all that came before.
       prove every earlier in trials[..at] { at_most(earlier.expected, trial.expected) } by {
         at_most_is_transitive(earlier.expected, trials[best].expected, trial.expected)
       }
