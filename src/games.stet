@@ -29,7 +29,20 @@ pub type Condition =
   | above(Int)
   | last(LastResult)
 
+// What a condition means. A proof's fortune has no limit, so this doesn't take a State.
+pub spec fn is_met(condition: Condition, fortune: Int, last: LastResult) -> Bool {
+  match condition {
+    :remainder(divisor, left) => 0 <= left < divisor and (fortune - left) % divisor == 0
+    :below(limit) => fortune < limit
+    :exactly(wanted) => fortune == wanted
+    :above(limit) => fortune > limit
+    :last(wanted) => last == wanted
+  }
+}
+
 pub fn Condition.holds(self, state: State) -> Bool {
+  claim result == is_met(self, state.fortune, state.last)
+
   match self {
     // A player who is in debt has a remainder from 0 up too, so -1 mod 3 is 2.
     :remainder(divisor, remainder) => state.fortune.floor_mod(divisor) == remainder
@@ -45,7 +58,13 @@ pub data Outcome { change: Amount, weight: Nat }
 
 pub data Rule { conditions: List<Condition>, outcomes: List<Outcome> }
 
+pub spec fn fits(rule: Rule, fortune: Int, last: LastResult) -> Bool {
+  every condition in rule.conditions { is_met(condition, fortune, last) }
+}
+
 pub fn Rule.applies(self, state: State) -> Bool {
+  claim result == fits(self, state.fortune, state.last)
+
   @conditions.all(condition => condition.holds(state))
 }
 
@@ -74,6 +93,19 @@ pub fn Game.checked(
   otherwise: [Outcome],
   whole: Nat,
 ) -> Game? {
+  claim (result is not none)
+    == (whole.value() > 0
+      and weight_of(otherwise) == whole.value()
+      and every rule in rules { weight_of(rule.outcomes) == whole.value() })
+
+  // Nothing is mended.
+  claim if result is some(game) {
+    game.name == name
+      and game.rules == rules
+      and game.otherwise == otherwise
+      and game.whole == whole
+  }
+
   if whole.is_zero() or not adds_up(otherwise, whole) { return none }
   if not rules.all(rule => adds_up(rule.outcomes, whole)) { return none }
   Game { name, description, rules, otherwise, whole }
@@ -92,8 +124,28 @@ fn adds_up(outcomes: [Outcome], whole: Nat) -> Bool {
   total.compare(whole) == 0
 }
 
+// The outcomes that a game offers to a player.
+pub spec fn odds(game: Game, fortune: Int, last: LastResult) -> [Outcome] {
+  // They're those of the first rule that fits, and `otherwise` is used only if none does.
+  claim every at, rule in game.rules {
+    if fits(rule, fortune, last)
+        and every earlier in 0..at { not fits(game.rules[earlier], fortune, last) } {
+      result == rule.outcomes
+    }
+  }
+
+  claim if every rule in game.rules { not fits(rule, fortune, last) } { result == game.otherwise }
+
+  for rule in game.rules {
+    if fits(rule, fortune, last) { return rule.outcomes }
+  }
+
+  game.otherwise
+}
+
 // Returns the outcomes of the first rule that applies.
 pub fn Game.outcomes(self, state: State) -> [Outcome] {
+  claim result == odds(self, state.fortune, state.last)
   claim weight_of(result) == @whole.value()
 
   match @rules.find_where(rule => rule.applies(state)) {
