@@ -8,6 +8,8 @@ pub type Distribution { pub readonly weights: Map<State, Nat>, pub readonly whol
   claim @whole.value() > 0
   // The probabilities add up to one.
   claim @weights.values().sum(weight => weight.value()) == @whole.value()
+  // A state that can't be reached isn't kept.
+  claim every _, weight in @weights { weight.value() > 0 }
 
 // The probability that pours from one state into another during a turn.
 pub data Stream { from: State, to: State, weight: Nat }
@@ -33,6 +35,7 @@ pub fn Distribution.after(self, game: Game) -> Distribution {
 // Splits each state's probability among the outcomes that can happen there. The weights are shares
 // of the next distribution's `whole`.
 pub fn Distribution.streams(self, game: Game) -> List<Stream> {
+  claim every stream in result { stream.weight.value() > 0 }
   claim volume(result) == @whole.value() * game.whole.value()
   claim every target: State {
     volume_into(result, target) == inflow(@weights.entry_list(), game, target)
@@ -53,6 +56,10 @@ pub fn Distribution.streams(self, game: Game) -> List<Stream> {
 }
 
 fn split(from: State, weight: Nat, outcomes: [Outcome]) -> List<Stream> {
+  claim if weight.value() > 0 {
+    every stream in result { stream.weight.value() > 0 }
+  }
+
   claim volume(result) == weight.value() * weight_of(outcomes)
   claim every target: State {
     volume_into(result, target) == weight.value() * weight_toward(outcomes, from, target)
@@ -71,6 +78,8 @@ fn split(from: State, weight: Nat, outcomes: [Outcome]) -> List<Stream> {
 }
 
 fn gather(streams: [Stream]) -> Map<State, Nat> {
+  proved require every stream in streams { stream.weight.value() > 0 }
+  claim every _, weight in result { weight.value() > 0 }
   claim result.values().sum(weight => weight.value()) == volume(streams)
   claim every target: State { weight_at(result, target) == volume_into(streams, target) }
 
@@ -103,13 +112,68 @@ pub fn Distribution.expected_fortune(self) -> Fraction {
 
 // Returns each possible fortune with its probability, from the lowest fortune to the highest.
 pub fn Distribution.fortunes(self) -> List<(Int, Fraction)> {
-  var by_fortune = Map<Int, Nat>()
-  for state, weight in @weights {
-    edit total = by_fortune.get_or_insert(state.fortune, Nat.zero())
-    total = total.add(weight)
+  // The probabilities add up to one.
+  claim every (_, chance) in result { chance.denominator == @whole }
+  claim result.sum(((_, chance)) => chance.numerator.value()) == @whole.value()
+
+  // Each has all of its fortune's probability, whatever the last result was, and none is zero.
+  claim every (fortune, chance) in result {
+    chance.numerator.value() == weight_of_fortune(@weights.entry_list(), fortune) > 0
   }
 
-  by_fortune.keys().sorted().map(fortune => (fortune, Fraction.share(by_fortune[fortune], @whole)))
+  // No fortune is left out, or listed twice.
+  claim every state, _ in @weights { result.any(((fortune, _)) => fortune == state.fortune) }
+  claim every at in 1..result.size { result[at - 1].0 < result[at].0 }
+
+  by_fortune = @by_fortune()
+  sorted = by_fortune.entry_list().sorted_by(entry => entry.key)
+  var listed = List<(Int, Fraction)>()
+  for at, entry in sorted {
+    invariant listed.size == at
+    invariant listed.sum(((_, chance)) => chance.numerator.value())
+      == sorted[..at].sum(each => each.value.value())
+    invariant every earlier, (fortune, chance) in listed {
+      fortune == sorted[earlier].key
+        and chance.numerator.value() == sorted[earlier].value.value()
+        and chance.denominator == @whole
+    }
+
+    listed.push((entry.key, Fraction.share(entry.value, @whole)))
+  }
+
+  listed
+}
+
+fn Distribution.by_fortune(self) -> Map<Int, Nat> {
+  claim result.values().sum(weight => weight.value()) == @whole.value()
+  claim every fortune, weight in result {
+    weight.value() == weight_of_fortune(@weights.entry_list(), fortune) > 0
+  }
+
+  claim every state, _ in @weights { result.has(state.fortune) }
+
+  var totals = Map<Int, Nat>()
+  entries = @weights.entry_list()
+  for at, entry in entries {
+    invariant totals.values().sum(weight => weight.value())
+      == entries[..at].sum(each => each.value.value())
+    invariant every fortune: Int {
+      (if totals.get(fortune) is some(weight) { weight.value() } else { 0 })
+        == weight_of_fortune(entries[..at], fortune)
+    }
+
+    invariant every _, weight in totals { weight.value() > 0 }
+    invariant every earlier in entries[..at] { totals.has(earlier.key.fortune) }
+
+    edit total = totals.get_or_insert(entry.key.fortune, Nat.zero())
+    total = total.add(entry.value)
+  }
+
+  totals
+}
+
+pub spec fn weight_of_fortune(entries: [MapEntry<State, Nat>], fortune: Int) -> Int {
+  entries.sum(entry => if entry.key.fortune == fortune { entry.value.value() } else { 0 })
 }
 
 pub spec fn weight_at(weights: Map<State, Nat>, state: State) -> Int {
