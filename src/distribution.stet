@@ -186,7 +186,7 @@ spec fn volume_into(streams: [Stream], target: State) -> Int {
   streams.sum(stream => if stream.to == target { stream.weight.value() } else { 0 })
 }
 
-spec fn inflow(entries: [MapEntry<State, Nat>], game: Game, target: State) -> Int {
+pub spec fn inflow(entries: [MapEntry<State, Nat>], game: Game, target: State) -> Int {
   entries.sum(entry => {
     entry.value.value() * weight_toward(game.outcomes(entry.key), entry.key, target)
   })

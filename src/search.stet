@@ -3,7 +3,9 @@ import ./distribution { Distribution }
 import ./fraction { Fraction, at_most, at_most_is_transitive }
 import ./games { Turns }
 import ./lessons { Lesson }
+import ./merging { merges }
 import ./orders { Order, is_order }
+import ./paths { is_average, paths_after }
 
 // What counts as a short search. Every trial is kept, so a much larger one would fill the memory.
 pub type MaxLength = Int where 1 <= it <= 20
@@ -27,11 +29,19 @@ pub type Search { pub readonly trials: List<Trial>, pub readonly best: Trial }
   claim every trial in @trials { at_most(trial.expected, @best.expected) }
 
 pub fn expected_fortune(lesson: Lesson, order: Order, turns: Turns) -> Fraction {
+  proved require is_order(order, lesson.games.size)
+  claim is_average(result, paths_after(lesson, order, turns))
+
   var distribution = Distribution.certain(lesson.start)
   for played in 0..turns {
-    distribution = distribution.after(orders.next_game(lesson.games, order, played))
+    invariant merges(distribution, paths_after(lesson, order, played))
+
+    game = orders.next_game(lesson.games, order, played)
+    proof merging.flows_like_paths(distribution, paths_after(lesson, order, played), game)
+    distribution = distribution.after(game)
   }
 
+  proof merging.averages_like_paths(distribution, paths_after(lesson, order, turns))
   distribution.expected_fortune()
 }
 
@@ -43,8 +53,9 @@ pub fn run(lesson: Lesson, turns: Turns, max_length: MaxLength) -> Search {
       == (is_order(order, lesson.games.size) and order.size <= max_length)
   }
 
+  // Each is judged by its true expected fortune after the last turn.
   claim every trial in result.trials {
-    trial.expected == expected_fortune(lesson, trial.order, turns)
+    is_average(trial.expected, paths_after(lesson, trial.order, turns))
   }
 
   trials = orders.up_to(max_length, lesson.games.size).map(order => {

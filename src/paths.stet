@@ -1,0 +1,54 @@
+// What the teacher's games mean, for claims alone: every way that the turns could go, one by one.
+// This shares no code with the program, and never merges two paths.
+import ./fraction { Fraction }
+import ./games { Game, LastResult, max_amount, odds }
+import ./lessons { Lesson }
+import ./orders { is_order }
+
+// Where one run of luck has left a player. Its weight is the product of its outcomes' weights, and
+// its probability is its share of all the paths' weight.
+pub spec data Path { fortune: Int, last: LastResult, weight: Int }
+
+// Every path through the first `turns` turns, with the order's games played one after another.
+pub spec fn paths_after(lesson: Lesson, order: [Size], turns: Int) -> [Path] {
+  claim every path in result {
+    path.weight >= 0 and (path.fortune - lesson.start).abs() <= max(turns, 0) * max_amount
+  }
+
+  if turns <= 0 or not is_order(order, lesson.games.size) {
+    return [Path { fortune: lesson.start, last: :neither, weight: 1 }]
+  }
+
+  one_turn_later(
+    paths_after(lesson, order, turns - 1),
+    lesson.games[order[(turns - 1) % order.size]],
+  )
+}
+
+pub spec fn one_turn_later(paths: [Path], game: Game) -> [Path] {
+  paths.flat_map(path => branches(path, game))
+}
+
+pub spec fn branches(path: Path, game: Game) -> [Path] {
+  odds(game, path.fortune, path.last).map(outcome => Path {
+    fortune: path.fortune + outcome.change,
+    last: result_of(outcome.change),
+    weight: path.weight * outcome.weight.value(),
+  })
+}
+
+pub spec fn result_of(change: Int) -> LastResult {
+  if change > 0 { :won } else if change < 0 { :lost } else { :neither }
+}
+
+pub spec fn total_weight(paths: [Path]) -> Int { paths.sum(path => path.weight) }
+
+pub spec fn weight_ending(paths: [Path], fortune: Int, last: LastResult) -> Int {
+  paths.sum(path => if path.fortune == fortune and path.last == last { path.weight } else { 0 })
+}
+
+// Whether the fraction is the paths' expected fortune.
+pub spec fn is_average(expected: Fraction, paths: [Path]) -> Bool {
+  expected.numerator.value() == paths.sum(path => path.weight * path.fortune)
+    and expected.denominator.value() == total_weight(paths)
+}
