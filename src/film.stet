@@ -1,8 +1,10 @@
 // Records a session turn by turn, for drawing. This is where exact fractions become floats.
 import ./fraction { Fraction }
-import ./games { Turns }
+import ./games { State, Turns }
 import ./lessons { Lesson }
 import ./orders { Order }
+import ./paths { game_for, is_average, paths_after, result_of }
+import ./player { is_possible_move }
 import ./session { Session }
 
 pub data Level { fortune: Int, chance: F64 }
@@ -15,12 +17,42 @@ pub data Frame { levels: List<Level>, flows: List<Flow>, expected: Fraction, pla
 pub data Film { order: Order, frames: List<Frame> }
 
 pub fn record(lesson: Lesson, order: Order, turns: Turns, seed: Int) -> Film {
-  var session = Session.new(lesson.start, seed)
+  require order.size > 0, order.all(game => game < lesson.games.size)
+  claim result.order == order and result.frames.size == turns + 1
+  claim every turn, frame in result.frames {
+    is_average(frame.expected, paths_after(lesson, order, turn))
+  }
+
+  // The player sets out from the start, and each hop is one that the turn's game allows.
+  claim result.frames[0].player == lesson.start
+  claim every turn in 1..=turns {
+    is_possible_move(
+      game_for(lesson, order, turn),
+      player_after(result.frames, turn - 1),
+      player_after(result.frames, turn),
+    )
+  }
+
+  var session = Session.new(lesson, order, seed)
   var frames: List<Frame> = [snapshot(session, [])]
   for played in 0..turns {
-    game = orders.next_game(lesson.games, order, played)
-    streams = session.distribution.streams(game)
-    session.play(game)
+    invariant session.lesson == lesson and session.order == order and session.turns_played == played
+    invariant frames.size == played + 1 and frames[0].player == lesson.start
+    invariant session.player.state == player_after(frames, played)
+    invariant every turn, frame in frames {
+      is_average(frame.expected, paths_after(lesson, order, turn))
+    }
+
+    invariant every turn in 1..=played {
+      is_possible_move(
+        game_for(lesson, order, turn),
+        player_after(frames, turn - 1),
+        player_after(frames, turn),
+      )
+    }
+
+    streams = session.distribution.streams(session.next_game())
+    session.play()
     flows = streams.map(stream => {
       chance = Fraction.share(stream.weight, session.distribution.whole).to_float()
       Flow { from: stream.from.fortune, to: stream.to.fortune, chance }
@@ -32,12 +64,23 @@ pub fn record(lesson: Lesson, order: Order, turns: Turns, seed: Int) -> Film {
   Film { order, frames }
 }
 
+// The player's state, as someone who watches the film would work it out.
+pub spec fn player_after(frames: [Frame], turn: Int) -> State {
+  require 0 <= turn < frames.size
+
+  fortune = frames[turn].player
+  State {
+    fortune,
+    last: if turn == 0 { :neither } else { result_of(fortune - frames[turn - 1].player) },
+  }
+}
+
 fn snapshot(session: Session, take flows: List<Flow>) -> Frame {
-  fortunes = session.distribution.fortunes()
+  fortunes = session.fortunes()
   Frame {
     levels: fortunes.map(((fortune, chance)) => Level { fortune, chance: chance.to_float() }),
     flows,
-    expected: session.distribution.expected_fortune(),
+    expected: session.expected_fortune(),
     player: session.player.state.fortune,
   }
 }

@@ -1,8 +1,10 @@
 // Why a distribution, which merges the paths that end alike, loses nothing by doing so.
 import big { Nat }
-import ./distribution { Distribution, inflow, weight_at, weight_toward }
+import ./distribution { Distribution, inflow, weight_at, weight_of_fortune, weight_toward }
 import ./games { Game, LastResult, Outcome, State, odds }
-import ./paths { Path, branches, one_turn_later, result_of, total_weight, weight_ending }
+import ./paths {
+  Path, branches, one_turn_later, result_of, total_weight, weight_ending, weight_holding,
+}
 
 // Whether each state has just the weight of the paths that end in it.
 pub spec fn merges(distribution: Distribution, paths: [Path]) -> Bool {
@@ -134,4 +136,13 @@ pub proof fn averages_like_paths(distribution: Distribution, paths: [Path]) {
 
   same_sums(distribution, paths, (_, _) => 1)
   same_sums(distribution, paths, (fortune, _) => fortune)
+}
+
+pub proof fn holds_fortunes_like_paths(distribution: Distribution, paths: [Path]) {
+  require merges(distribution, paths)
+  claim every wanted: Int {
+    weight_of_fortune(distribution.weights.entry_list(), wanted) == weight_holding(paths, wanted)
+  } by {
+    same_sums(distribution, paths, (fortune, _) => if fortune == wanted { 1 } else { 0 })
+  }
 }

@@ -19,10 +19,14 @@ pub spec fn paths_after(lesson: Lesson, order: [Size], turns: Int) -> [Path] {
     return [Path { fortune: lesson.start, last: :neither, weight: 1 }]
   }
 
-  one_turn_later(
-    paths_after(lesson, order, turns - 1),
-    lesson.games[order[(turns - 1) % order.size]],
-  )
+  one_turn_later(paths_after(lesson, order, turns - 1), game_for(lesson, order, turns))
+}
+
+// The game that's played in a turn, counting from 1.
+pub spec fn game_for(lesson: Lesson, order: [Size], turn: Int) -> Game {
+  require is_order(order, lesson.games.size), turn >= 1
+
+  lesson.games[order[(turn - 1) % order.size]]
 }
 
 pub spec fn one_turn_later(paths: [Path], game: Game) -> [Path] {
@@ -45,6 +49,20 @@ pub spec fn total_weight(paths: [Path]) -> Int { paths.sum(path => path.weight) 
 
 pub spec fn weight_ending(paths: [Path], fortune: Int, last: LastResult) -> Int {
   paths.sum(path => if path.fortune == fortune and path.last == last { path.weight } else { 0 })
+}
+
+pub spec fn weight_holding(paths: [Path], fortune: Int) -> Int {
+  paths.sum(path => if path.fortune == fortune { path.weight } else { 0 })
+}
+
+// Whether this is the paths' table of fortunes: each possible one in order, with its probability.
+pub spec fn is_table(fortunes: [(Int, Fraction)], paths: [Path]) -> Bool {
+  (every at in 1..fortunes.size { fortunes[at - 1].0 < fortunes[at].0 })
+    and fortunes.sum(((_, chance)) => chance.numerator.value()) == total_weight(paths)
+    and every (fortune, chance) in fortunes {
+      chance.numerator.value() == weight_holding(paths, fortune) > 0
+        and chance.denominator.value() == total_weight(paths)
+    }
 }
 
 // Whether the fraction is the paths' expected fortune.

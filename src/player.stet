@@ -2,7 +2,7 @@
 import big { Nat }
 import random
 import ./distribution { leads }
-import ./games { Game, Outcome, State, weight_of }
+import ./games { Game, Outcome, State, odds, weight_of }
 
 pub type Player { pub readonly state: State, luck: random.Rng }
 
@@ -10,11 +10,15 @@ pub fn Player.new(fortune: Int, seed: Int) -> Player {
   Player { state: State { fortune, last: :neither }, luck: random.new(seed) }
 }
 
-pub fn Player.play(edit self, game: Game) {
-  // The move is one that the game allows from where the player stood.
-  claim any outcome in game.outcomes(old @state) {
-    outcome.weight.value() > 0 and leads(outcome, old @state, @state)
+// Whether the game gives this move a chance above zero.
+pub spec fn is_possible_move(game: Game, from: State, to: State) -> Bool {
+  any outcome in odds(game, from.fortune, from.last) {
+    outcome.weight.value() > 0 and leads(outcome, from, to)
   }
+}
+
+pub fn Player.play(edit self, game: Game) {
+  claim is_possible_move(game, old @state, @state)
 
   outcomes = game.outcomes(@state)
   ticket = draw_below(edit @luck, game.whole)

@@ -69,19 +69,19 @@ pub fn print_turns(
   print: fn([u8]) fails io.Error,
 ) {
   name = orders.name(lesson.games, order)
-  var session = Session.new(lesson.start, seed)
-  for played in 0..turns {
-    game = orders.next_game(lesson.games, order, played)
-    session.play(game)
-    expected = session.distribution.expected_fortune().exact()
-    print("Order {name}, turn {played + 1}, game {game.name}: expected fortune {expected}\n")
+  var session = Session.new(lesson, order, seed)
+  for _ in 0..turns {
+    game = session.next_game().name
+    session.play()
+    expected = session.expected_fortune().exact()
+    print("Order {name}, turn {session.turns_played}, game {game}: expected fortune {expected}\n")
     print(fortune_table(session))
     print("\n")
   }
 }
 
 fn fortune_table(session: Session) -> Text {
-  rows = session.distribution.fortunes().map(((fortune, chance)) => {
+  rows = session.fortunes().map(((fortune, chance)) => {
     var row: List<Text> = ["  {fortune}", chance.exact()]
     if fortune == session.player.state.fortune { row.push("<- the player") }
     row
