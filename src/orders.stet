@@ -33,10 +33,19 @@ pub fn up_to(max_length: Size, game_count: Size) -> List<Order> {
     result.has(order) == (is_order(order, game_count) and order.size <= max_length)
   }
 
+  claim every later in 0..result.size {
+    every earlier in 0..later { result[earlier].size <= result[later].size }
+  }
+
   var all = List<Order>(), longest: List<Order> = [[]]
   for length in 0..max_length {
     invariant every order: Order {
       longest.has(order) == (order.size == length and every game in order { game < game_count })
+    }
+
+    invariant every order in all { order.size <= length }
+    invariant every later in 0..all.size {
+      every earlier in 0..later { all[earlier].size <= all[later].size }
     }
 
     longest = one_longer(longest, game_count)

@@ -6,3 +6,17 @@ expect is_repetition([0, 0])
 expect is_repetition([0, 1, 0, 1])
 expect not is_repetition([0])
 expect not is_repetition([0, 1, 0])
+
+test "an order is a repetition just if a shorter one plays the same games" {
+  all = up_to(6, 2)
+  for order in all {
+    repeats = all.any(shorter => {
+      shorter.size < order.size
+        and List
+          .filled_by(60, turn => shorter[turn % shorter.size] == order[turn % order.size])
+          .all(is_same => is_same)
+    })
+
+    expect is_repetition(order) == repeats
+  }
+}

@@ -17,8 +17,13 @@ table Prospect | verb: Str {
 }
 
 fn prospect(lesson: Lesson, trial: Trial) -> Prospect {
+  spec total = trial.expected.numerator.value()
+  spec at_start = lesson.start * trial.expected.denominator.value()
+  claim (result == :winning) == (total > at_start)
+  claim (result == :losing) == (total < at_start)
+
   gain = trial.expected.minus(lesson.start).numerator
-  if gain.negative { :losing } else if gain.is_zero() { :fair } else { :winning }
+  if gain.is_zero() { :fair } else if gain.negative { :losing } else { :winning }
 }
 
 // Says in one sentence what the search found.

@@ -58,6 +58,13 @@ pub fn run(lesson: Lesson, turns: Turns, max_length: MaxLength) -> Search {
     is_average(trial.expected, paths_after(lesson, trial.order, turns))
   }
 
+  // The best beats every shorter order outright, so a mixed one beats each game alone.
+  claim every trial in result.trials {
+    if trial.order.size < result.best.order.size {
+      not at_most(result.best.expected, trial.expected)
+    }
+  }
+
   trials = orders.up_to(max_length, lesson.games.size).map(order => {
     Trial { order, expected: expected_fortune(lesson, order, turns) }
   })
@@ -69,15 +76,19 @@ fn find_best(trials: [Trial]) -> Size {
   require trials.size > 0
   claim result < trials.size
   claim every trial in trials { at_most(trial.expected, trials[result].expected) }
+  claim every earlier in trials[..result] { not at_most(trials[result].expected, earlier.expected) }
 
   var best: Size = 0
   for at, trial in trials {
     invariant every earlier in trials[..at] { at_most(earlier.expected, trials[best].expected) }
+    invariant every earlier in trials[..best] {
+      not at_most(trials[best].expected, earlier.expected)
+    }
 
     if not trial.expected.is_at_most(trials[best].expected) {
       // What beats the best so far beats all that came before.
-      prove every earlier in trials[..at] { at_most(earlier.expected, trial.expected) } by {
-        at_most_is_transitive(earlier.expected, trials[best].expected, trial.expected)
+      prove every earlier in trials[..at] { not at_most(trial.expected, earlier.expected) } by {
+        at_most_is_transitive(trial.expected, earlier.expected, trials[best].expected)
       }
 
       best = at
@@ -93,6 +104,10 @@ pub fn Search.alone(self) -> List<Trial> { @trials.filter(trial => trial.order.s
 // Returns the trials that are shown side by side: each game alone, and then the best order unless
 // it's one of those.
 pub fn Search.compared(self) -> List<Trial> {
+  claim every trial: Trial {
+    result.has(trial) == (trial == @best or (@trials.has(trial) and trial.order.size == 1))
+  }
+
   var compared = @alone()
   compared.push_unique(@best)
   compared
@@ -100,6 +115,11 @@ pub fn Search.compared(self) -> List<Trial> {
 
 // Returns the trials from best to worst, leaving out repetitions of shorter orders.
 pub fn Search.ranking(self) -> List<Trial> {
+  claim every trial in result { @trials.has(trial) }
+  claim every trial in @trials {
+    if not orders.is_repetition(trial.order) { result.has(trial) }
+  }
+
   var ranked = @trials.filter(trial => not orders.is_repetition(trial.order))
   ranked.sort_with((a, b) => not a.expected.is_at_most(b.expected))
   ranked

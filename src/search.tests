@@ -10,6 +10,13 @@ fn ranked_names(text: Str, turns: Turns, max_length: MaxLength) -> List<Text> {
 expect is_short(lessons.parse(parrondo), 18)
 expect not is_short(lessons.parse(parrondo), 19)
 
+test "a search is short up to a million orders, however many games there are" {
+  (game_count, longest) = each((3, 12), (10, 5), (15, 5), (16, 4), (26, 4))
+  text = List.filled_by(game_count, at => "game {Char(u8(65 + at))}\nalways: stay\n").join("")
+  expect is_short(lessons.parse(text), longest)
+  expect not is_short(lessons.parse(text), each(longest + 1, 20))
+}
+
 test "Parrondo's games lose alone, and ABABB wins the most, as the literature says" {
   found = run(lessons.parse(parrondo), 40, 5)
   expect found.alone().map(trial => trial.expected.numerator.sign()) == [-1, -1]
