@@ -17,8 +17,44 @@ pub fn Fraction.share(part: Nat, whole: Nat) -> Fraction {
   Fraction { numerator: part.to_integer(), denominator: whole }
 }
 
+pub spec data Ratio { top: Int, bottom: Int }
+
+// The value of a chance as a teacher writes it, or none if it isn't written properly.
+pub spec fn written_chance(text: [u8]) -> Ratio? {
+  if text.cut('/') is (top, some(bottom)) {
+    if not is_digits(top) or not is_digits(bottom) or value_of_digits(bottom, 10) == 0 {
+      return none
+    }
+
+    return Ratio { top: value_of_digits(top, 10), bottom: value_of_digits(bottom, 10) }
+  }
+
+  is_percent = text.ends_with("%")
+  (units, after_point) = (if is_percent { text[..text.size - 1] } else { text }).cut('.')
+  decimals = after_point else []
+  if not is_digits(units + decimals) { return none }
+  scale = big.power(10, decimals.size)
+  Ratio {
+    top: value_of_digits(units, 10) * scale + value_of_digits(decimals, 10),
+    bottom: if is_percent { 100 * scale } else { scale },
+  }
+}
+
+spec fn is_digits(text: [u8]) -> Bool {
+  0 < text.size <= big.max_decimal_digits and every c in text { '0' <= c <= '9' }
+}
+
+pub spec fn Fraction.ratio(self) -> Ratio {
+  Ratio { top: @numerator.value(), bottom: @denominator.value() }
+}
+
 // Reads "1/3", "0.25" or "49.5%" exactly. There's no sign.
 pub fn parse(text: Str) -> Fraction? {
+  claim (result is none) == (written_chance(text) is none)
+  claim if result is some(chance) {
+    written_chance(text) == chance.ratio() and chance.numerator.value() >= 0
+  }
+
   if text.cut('/') is (top, some(bottom)) {
     denominator = try Nat.parse_decimal(bottom)
     if denominator.is_zero() { return none }
@@ -33,7 +69,15 @@ pub fn parse(text: Str) -> Fraction? {
   (units, after_point) = number.cut('.')
   decimals = after_point else ""
   digits = try Nat.parse_decimal("{units}{decimals}")
+  proof digits_join(units, decimals)
   Fraction.share(digits, Nat.from_u64(10).pow(decimals.size + places_for_percent))
+}
+
+proof fn digits_join(left: [u8], right: [u8]) {
+  claim value_of_digits(left + right, 10)
+    == value_of_digits(left, 10) * big.power(10, right.size) + value_of_digits(right, 10)
+
+  if right.size > 0 { digits_join(left, right[..right.size - 1]) }
 }
 
 pub spec fn at_most(a: Fraction, b: Fraction) -> Bool {
@@ -72,11 +116,14 @@ pub fn Fraction.to_float(self) -> F64 {
 }
 
 pub fn Fraction.lowest_terms(self) -> Fraction {
+  claim result.numerator.value() * @denominator.value()
+    == @numerator.value() * result.denominator.value()
+
   common = @numerator.magnitude.gcd(@denominator)
-  magnitude = quotient(@numerator.magnitude, common)
+  magnitude = exact_quotient(@numerator.magnitude, common)
   Fraction {
     numerator: Integer.from_sign_and_magnitude(@numerator.negative, magnitude),
-    denominator: quotient(@denominator, common),
+    denominator: exact_quotient(@denominator, common),
   }
 }
 
@@ -91,12 +138,33 @@ pub fn Fraction.exact(self) -> Text {
 pub fn Fraction.decimal(self, places: Size) -> Text {
   require places > 0
 
-  doubled = @numerator.magnitude.mul(Nat.from_u64(10).pow(places)).shl(1)
-  rounded = quotient(doubled.add(@denominator), @denominator.shl(1))
-  digits = rounded.decimal().pad_start(places + 1, '0')
+  digits = @rounded_magnitude(places).decimal().pad_start(places + 1, '0')
   point = digits.size - places
   sign = if @numerator.negative { "-" } else { "" }
   "{sign}{digits[..point]}.{digits[point..]}"
+}
+
+// Counts in units of the last place.
+fn Fraction.rounded_magnitude(self, places: Size) -> Nat {
+  claim big.is_rounded_quotient(
+    result.value(),
+    @numerator.magnitude.value() * big.power(10, places),
+    @denominator.value(),
+    :half_up,
+  )
+
+  doubled = @numerator.magnitude.mul(Nat.from_u64(10).pow(places)).shl(1)
+  quotient(doubled.add(@denominator), @denominator.shl(1))
+}
+
+// The callers' divisors come from `gcd`, which the library only tests. So this checks that nothing
+// is left over, since a probability mustn't be rounded.
+pub fn exact_quotient(dividend: Nat, divisor: Nat) -> Nat {
+  claim result.value() * divisor.value() == dividend.value() and divisor.value() > 0
+
+  division = dividend.div_rem(divisor) else panic("the divisor is zero")
+  if not division.remainder.is_zero() { panic("the divisor goes into the dividend exactly") }
+  division.quotient
 }
 
 // Rounds down.
