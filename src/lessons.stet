@@ -1,7 +1,8 @@
 // Reads the file in which a teacher defines games. README.md describes its format.
 import big { Nat }
-import ./fraction { Fraction, quotient }
+import ./fraction { Fraction, exact_quotient }
 import ./games { Amount, Condition, Divisor, Game, Outcome, Rule }
+import ./notation { spells_change, spells_outcome }
 
 pub data Lesson { start: Amount, games: List<Game> } where games.size > 0
 
@@ -75,6 +76,18 @@ fn Reader.add_rule(edit self, conditions: [Condition], outcomes: Str) {
 fn Draft.is_complete(self) -> Bool { @rules.last() is some(rule) and rule.conditions.is_empty() }
 
 fn Draft.finish(self) -> Game {
+  // The game has the draft's rules in their order, and every weight is exactly its chance.
+  claim if succeeds {
+    result.name == @name
+      and result.rules.size == @rules.size - 1
+      and @rules[@rules.size - 1].conditions.is_empty()
+      and weighs(result.otherwise, @rules[@rules.size - 1].outcomes, result.whole)
+      and every at, rule in result.rules {
+        rule.conditions == @rules[at].conditions
+          and weighs(rule.outcomes, @rules[at].outcomes, result.whole)
+      }
+  }
+
   if not @is_complete() {
     message = "game {@name} has to end with an `otherwise:` or `always:` rule"
     fail Mistake { line_number: @line_number, message }
@@ -94,15 +107,26 @@ fn common_denominator(outcomes: [DraftOutcome]) -> Nat {
   var common = Nat.from_u64(1)
   for outcome in outcomes {
     denominator = outcome.chance.lowest_terms().denominator
-    common = common.mul(quotient(denominator, denominator.gcd(common)))
+    common = common.mul(exact_quotient(denominator, denominator.gcd(common)))
   }
 
   common
 }
 
+spec fn weighs(outcomes: [Outcome], drafts: [DraftOutcome], whole: Nat) -> Bool {
+  outcomes.size == drafts.size and every at, outcome in outcomes {
+    outcome.change == drafts[at].change
+      and outcome.weight.value() * drafts[at].chance.denominator.value()
+        == drafts[at].chance.numerator.magnitude.value() * whole.value()
+  }
+}
+
 fn weigh(outcomes: [DraftOutcome], whole: Nat) -> List<Outcome> {
+  claim weighs(result, outcomes, whole)
+
   outcomes.map(outcome => {
-    weight = quotient(outcome.chance.numerator.magnitude.mul(whole), outcome.chance.denominator)
+    weight =
+      exact_quotient(outcome.chance.numerator.magnitude.mul(whole), outcome.chance.denominator)
     Outcome { change: outcome.change, weight }
   })
 }
@@ -138,11 +162,35 @@ fn remainder_condition(divisor: Amount, remainder: Amount) -> Condition {
   :remainder(Divisor(divisor), remainder)
 }
 
+spec fn drafts_outcomes(text: [u8], outcomes: [DraftOutcome]) -> Bool {
+  parts = text.parts(',')
+  outcomes.size == parts.size and every at, outcome in outcomes {
+    spells_outcome(
+      parts[at].word_list(),
+      at == parts.size - 1,
+      outcome.change,
+      outcome.chance.ratio(),
+    )
+  }
+}
+
 // Reads outcomes such as "win 2 at 1/4, stay at 25%, else lose 1".
 fn parse_outcomes(text: Str) -> List<DraftOutcome> {
+  claim if succeeds { drafts_outcomes(text, result) }
+
   parts = text.split(',').list()
   var outcomes = List<DraftOutcome>(), total = Fraction.of(0, 1)
   for at, part in parts {
+    invariant outcomes.size == at
+    invariant every earlier, outcome in outcomes {
+      spells_outcome(
+        parts[earlier].word_list(),
+        earlier == parts.size - 1,
+        outcome.change,
+        outcome.chance.ratio(),
+      )
+    }
+
     words = part.words().list()
     if words.size > 2 and words[words.size - 2] == "at" {
       chance = parse_chance(words[words.size - 1])
@@ -150,22 +198,24 @@ fn parse_outcomes(text: Str) -> List<DraftOutcome> {
       total = total.plus(chance)
     } else if parts.size == 1 or (at == parts.size - 1 and words is ["else", ..]) {
       change = parse_change(if words is ["else", ..] { words[1..] } else { words })
-      if total.is_at_most(Fraction.of(1, 1)) {
-        return outcomes + [DraftOutcome { change, chance: total.complement() }]
-      }
+      if not total.is_at_most(Fraction.of(1, 1)) { fail wrong_total(total) }
+      return outcomes + [DraftOutcome { change, chance: total.complement() }]
     } else {
       fail Problem { message: "expected outcomes such as `win 1 at 49%, else lose 1`" }
     }
   }
 
-  if not total.complement().numerator.is_zero() {
-    fail Problem { message: "the chances add up to {total.exact()}, and not to 1" }
-  }
-
+  if not total.complement().numerator.is_zero() { fail wrong_total(total) }
   outcomes
 }
 
+fn wrong_total(total: Fraction) -> Problem {
+  Problem { message: "the chances add up to {total.exact()}, and not to 1" }
+}
+
 fn parse_change(words: [Str]) -> Amount {
+  claim if succeeds { spells_change(words, result) }
+
   match words {
     ["win", stake] => parse_stake(stake)
     ["lose", stake] => -parse_stake(stake)
