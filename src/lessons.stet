@@ -1,8 +1,13 @@
 // Reads the file in which a teacher defines games. README.md describes its format.
+part proofs/reading
+
 import big { Nat }
-import ./fraction { Fraction, exact_quotient }
+import ./fraction { Fraction, Ratio, exact_quotient, written_chance }
 import ./games { Amount, Condition, Divisor, Game, Outcome, Rule }
-import ./notation { spells_change, spells_outcome }
+import ./notation {
+  WrittenGame, body, heading, spells_change, spells_condition, spells_conditions, spells_game,
+  spells_outcome, spells_outcomes, written_games, written_start,
+}
 
 pub data Lesson { start: Amount, games: List<Game> } where games.size > 0
 
@@ -19,8 +24,19 @@ type DraftOutcome { change: Amount, chance: Fraction }
 type Reader { start: Amount? = none, drafts: List<Draft> = [] }
 
 pub fn parse(text: Str) -> Lesson {
+  // The lesson has the start and the games that the text gives, and nothing else.
+  spec file = text.trim_prefix("\u{feff}").lines()
+  claim if succeeds {
+    result.start == (written_start(file) else 0)
+      and result.games.size == written_games(file).size
+      and every at, game in result.games { spells_game(written_games(file)[at], game) }
+  }
+
+  lines = text.trim_prefix("\u{feff}").lines()
   var reader = Reader {}
-  for index, line in text.trim_prefix("\u{feff}").lines() {
+  for index, line in lines {
+    invariant reader.has_read(lines[..index])
+
     line_number = index + 1
     reader.read(line.trim(), line_number) catch problem {
       fail Mistake { line_number, message: problem.message }
@@ -32,20 +48,39 @@ pub fn parse(text: Str) -> Lesson {
     fail Mistake { line_number: 1, message: "there are no games: begin one with `game A`" }
   }
 
+  prove every at, game in finished { spells_game(written_games(lines)[at], game) } by {
+    finishing_keeps_the_text(written_games(lines)[at], reader.drafts[at], game)
+  }
+
   Lesson { start: reader.start else 0, games: finished }
 }
 
 fn Reader.read(edit self, line: Str, line_number: Int) {
+  claim if succeeds {
+    match heading(line) {
+      ["start", amount] =>
+        @drafts == old @drafts and @start is some(start) and parsed_int(amount) == start
+      ["game", name] => @start == old @start
+        and @drafts.size == old @drafts.size + 1
+        and @drafts[..@drafts.size - 1] == old @drafts
+        and drafts_game(WrittenGame { name, rules: [] }, @drafts[@drafts.size - 1])
+      ["if" | "always" | "otherwise", ..] =>
+        @start == old @start and has_new_rule(@drafts, old @drafts, line)
+      else => self == old self
+    }
+  }
+
   if line.is_empty() or line.starts_with("#") { return }
-  (head, body) = line.cut(':')
-  match (head.words().list(), body) {
+  (head, rest) = line.cut(':')
+  words = head.words().list()
+  match (words, rest) {
     (["start", amount], none) => {
       if @start is not none { fail Problem { message: "the start is given twice" } }
       @start = parse_amount(amount)
     }
-    (["game", name], _) => @begin_game(name, (body else "").trim(), line_number)
+    (["game", name], _) => @begin_game(name, (rest else "").trim(), line_number)
     (["always" | "otherwise"], some(outcomes)) => @add_rule([], outcomes)
-    (["if", ..], some(outcomes)) => @add_rule(parse_conditions(head.trim_prefix("if")), outcomes)
+    (["if", ..], some(outcomes)) => @add_rule(parse_conditions(words), outcomes)
     else => fail Problem {
       message: "expected `start N`, `game A`, `if ...: ...`, `otherwise: ...` or `always: ...`",
     }
@@ -76,17 +111,7 @@ fn Reader.add_rule(edit self, conditions: [Condition], outcomes: Str) {
 fn Draft.is_complete(self) -> Bool { @rules.last() is some(rule) and rule.conditions.is_empty() }
 
 fn Draft.finish(self) -> Game {
-  // The game has the draft's rules in their order, and every weight is exactly its chance.
-  claim if succeeds {
-    result.name == @name
-      and result.rules.size == @rules.size - 1
-      and @rules[@rules.size - 1].conditions.is_empty()
-      and weighs(result.otherwise, @rules[@rules.size - 1].outcomes, result.whole)
-      and every at, rule in result.rules {
-        rule.conditions == @rules[at].conditions
-          and weighs(rule.outcomes, @rules[at].outcomes, result.whole)
-      }
-  }
+  claim if succeeds { finishes(result, self) }
 
   if not @is_complete() {
     message = "game {@name} has to end with an `otherwise:` or `always:` rule"
@@ -113,14 +138,6 @@ fn common_denominator(outcomes: [DraftOutcome]) -> Nat {
   common
 }
 
-spec fn weighs(outcomes: [Outcome], drafts: [DraftOutcome], whole: Nat) -> Bool {
-  outcomes.size == drafts.size and every at, outcome in outcomes {
-    outcome.change == drafts[at].change
-      and outcome.weight.value() * drafts[at].chance.denominator.value()
-        == drafts[at].chance.numerator.magnitude.value() * whole.value()
-  }
-}
-
 fn weigh(outcomes: [DraftOutcome], whole: Nat) -> List<Outcome> {
   claim weighs(result, outcomes, whole)
 
@@ -131,12 +148,22 @@ fn weigh(outcomes: [DraftOutcome], whole: Nat) -> List<Outcome> {
   })
 }
 
-// Reads conditions such as "fortune > 0 and just won".
-fn parse_conditions(text: Str) -> List<Condition> {
-  text.words().list().split_where(word => word == "and").map(words => parse_condition(words))
+// Reads a heading such as "if fortune > 0 and just won".
+fn parse_conditions(words: [Str]) -> List<Condition> {
+  proved require words is ["if", ..]
+  claim if succeeds { spells_conditions(words, result) }
+
+  phrases = words[1..].split_where(word => word == "and")
+  proof text_splits_as_bytes_do(words[1..], words[1..])
+  prove phrases == notation.phrases_of(words)
+  conditions = phrases.map(phrase => parse_condition(phrase))
+  prove every at, condition in conditions { spells_condition(phrases[at], condition) }
+  conditions
 }
 
 fn parse_condition(words: [Str]) -> Condition {
+  claim if succeeds { spells_condition(words, result) }
+
   match words {
     ["just", "won"] => :last(:won)
     ["just", "lost"] => :last(:lost)
@@ -160,18 +187,6 @@ fn remainder_condition(divisor: Amount, remainder: Amount) -> Condition {
   }
 
   :remainder(Divisor(divisor), remainder)
-}
-
-spec fn drafts_outcomes(text: [u8], outcomes: [DraftOutcome]) -> Bool {
-  parts = text.parts(',')
-  outcomes.size == parts.size and every at, outcome in outcomes {
-    spells_outcome(
-      parts[at].word_list(),
-      at == parts.size - 1,
-      outcome.change,
-      outcome.chance.ratio(),
-    )
-  }
 }
 
 // Reads outcomes such as "win 2 at 1/4, stay at 25%, else lose 1".

@@ -63,6 +63,23 @@ test "chances that don't add up to one are refused" {
   expect mistake("game A\nalways: win 1 at 100%, else lose 1") == "none"
 }
 
+// The proofs only say what an accepted file means, so this checks which are accepted.
+test "a rule is accepted just if its chances add up to one" {
+  (fifths, tenths) = (each(0..=5), each(0..=10))
+  listed = "win 1 at {fifths}/5, stay at {tenths * 10}%"
+  total = Fraction.of(2 * fifths + tenths, 10).exact()
+  refusal = "2: the chances add up to {total}, and not to 1"
+  expect rule_mistake("if just won: {listed}") == if total == "1" { "none" } else { refusal }
+  expect rule_mistake("if just won: {listed}, else lose 1")
+    == if 2 * fifths + tenths <= 10 { "none" } else { refusal }
+}
+
+test "a total that's off by less than a float can tell is refused" {
+  third = each("0.33333333333333333333333333", "0.33333333333333333333333334")
+  expect rule_mistake("if just won: win 1 at {third}, lose 1 at 2/3")
+    .starts_with("2: the chances add up to")
+}
+
 test "a mistake in a rule names its line" {
   expect rule_mistake("if: stay").starts_with("2: expected a condition")
   expect rule_mistake("if just won and: stay").starts_with("2: expected a condition")
