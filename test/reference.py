@@ -1,45 +1,59 @@
 #!/usr/bin/env python3
-# Compares what the built program prints and draws for Parrondo's games with Python's own fractions.
+# Compares what the built program prints and draws with the model in model.py.
 import os
 import re
 import subprocess
-from collections import defaultdict
-from fractions import Fraction
-from itertools import cycle, islice, product
+import sys
 from xml.etree import ElementTree
 
-TURNS = 40
+sys.dont_write_bytecode = True
+import model
+from model import decimal, mean
+
 SVG = "{http://www.w3.org/2000/svg}"
 
 
-def history(order):
-    chances = {0: Fraction(1)}
-    for game in islice(cycle(order), TURNS):
-        after = defaultdict(Fraction)
-        for fortune, chance in chances.items():
-            wins = Fraction(495 if game == "A" else 95 if fortune % 3 == 0 else 745, 1000)
-            after[fortune + 1] += chance * wins
-            after[fortune - 1] += chance * (1 - wins)
-        chances = after
-        yield chances
+def run(lesson):
+    command = [os.environ["PROGRAM"], "--exact"]
+    if lesson is not model.PARRONDO:
+        with open("games", "w") as file:
+            file.write(model.text_of(lesson))
+        command += ["games", f"--turns={lesson.turns}", f"--length={lesson.length}"]
+        command += [f"--seed={lesson.seed}"]
+    return subprocess.check_output(command, text=True)
 
 
-def mean(chances):
-    return sum(fortune * chance for fortune, chance in chances.items())
+# Returns the player's fortune after each turn. Fractions are compared as text, so in lowest terms.
+def check_turns(paragraphs, lesson, order, turns):
+    player, last_change = [lesson.start], 0
+    for number, turn in enumerate(turns[1:], 1):
+        heading, *rows = next(paragraphs).splitlines()
+        game = model.game_name(order, number)
+        assert heading == f"Order {order}, turn {number}, game {game}: expected fortune {mean(turn)}"
+        listed = [[str(fortune), str(chance)] for fortune, chance in sorted(turn.chances.items())]
+        assert [row.removesuffix("<- the player").split() for row in rows] == listed, heading
+
+        [fortune] = [int(row.split()[0]) for row in rows if row.endswith("<- the player")]
+        possible = model.possible_outcomes(lesson.games[game], player[-1], last_change)
+        last_change = fortune - player[-1]
+        assert last_change in [outcome.change for outcome in possible], heading
+        player.append(fortune)
+    return player
 
 
-def check_printed(printed, histories):
-    tables = iter(printed.split("\n\n"))
-    for order, turns in histories.items():
-        player = 0
-        for turn, chances in enumerate(turns, 1):
-            heading, *rows = next(tables).splitlines()
-            assert heading.startswith(f"Order {order}, turn {turn},"), heading
-            assert Fraction(heading.split()[-1]) == mean(chances), heading
-            assert {int(row.split()[0]): Fraction(row.split()[1]) for row in rows} == chances
-            [moved] = [int(row.split()[0]) for row in rows if row.endswith("the player")]
-            assert abs(moved - player) == 1, heading
-            player = moved
+def check_summary(paragraphs, lesson, search):
+    def rows(orders):
+        return [f"{o} {decimal(search.expected[o])} {search.prospect(o)}" for o in orders]
+
+    tried = model.counted(len(search.expected), "order")
+    assert [" ".join(line.split()) for text in paragraphs for line in text.splitlines()] == [
+        f"Expected fortune after {model.counted(lesson.turns, 'turn')}, starting from {lesson.start}",
+        "Each game alone:",
+        *rows(lesson.games),
+        f"Best of {tried}, up to length {lesson.length}:",
+        *rows(search.ranking[:5]),
+        search.verdict(),
+    ]
 
 
 # A browser silently ignores an animation that breaks one of these rules.
@@ -61,15 +75,25 @@ def check_water(picture, histories):
             fortune = round(float(column.get("x")) + float(column.get("width")) / 2)
             last = float(column[0].get("values").split(";")[-1])
             assert last == float(column.get("height"))
-            assert abs(last - turns[-1].get(fortune, 0)) <= 0.00005, fortune
+            assert abs(last - turns[-1].chances.get(fortune, 0)) <= 0.00005, fortune
 
 
-orders = ["".join(games) for length in range(1, 6) for games in product("AB", repeat=length)]
-best = max(orders, key=lambda order: mean(list(history(order))[-1]))
-histories = {order: list(history(order)) for order in ["A", "B", best]}
+def check(lesson):
+    search = model.Search(lesson)
+    paragraphs = iter(run(lesson).split("\n\n"))
+    for order, turns in search.shown.items():
+        check_turns(paragraphs, lesson, order, turns)
+    check_summary(paragraphs, lesson, search)
 
-printed = subprocess.check_output([os.environ["PROGRAM"], "--exact"], text=True)
-check_printed(printed, histories)
-picture = ElementTree.parse("chance.svg").getroot()
-check_animations(picture)
-check_water(picture, histories)
+    picture = ElementTree.parse("chance.svg").getroot()
+    check_animations(picture)
+    if lesson is model.PARRONDO:
+        check_water(picture, search.shown)
+
+
+for lesson in [model.PARRONDO, *model.HANDMADE, *map(model.generated, range(80))]:
+    try:
+        check(lesson)
+    except Exception:
+        print(model.text_of(lesson), file=sys.stderr)
+        raise
