@@ -1,16 +1,15 @@
 #!/usr/bin/env python3
 # Compares what the built program prints and draws with the model in model.py.
 import os
-import re
 import subprocess
 import sys
-from xml.etree import ElementTree
+from collections import Counter
+from math import gcd
 
 sys.dont_write_bytecode = True
 import model
+import viewer
 from model import decimal, mean
-
-SVG = "{http://www.w3.org/2000/svg}"
 
 
 def run(lesson):
@@ -66,16 +65,56 @@ def check_animations(picture):
         assert len(times) == len(element.get("values").split(";"))
 
 
-def check_water(picture, histories):
-    tanks = [g for g in picture.iter(SVG + "g") if re.match(r"url\(#water", g.get("fill", ""))]
-    assert len(tanks) == len(histories)
-    for tank, turns in zip(tanks, histories.values()):
-        assert sum(float(column.get("height")) for column in tank) > 0.997
-        for column in tank:
-            fortune = round(float(column.get("x")) + float(column.get("width")) / 2)
-            last = float(column[0].get("values").split(";")[-1])
-            assert last == float(column.get("height"))
-            assert abs(last - turns[-1].chances.get(fortune, 0)) <= 0.00005, fortune
+def by_column(axes, turn):
+    levels = Counter()
+    for fortune, chance in turn.chances.items():
+        levels[axes.column_of(fortune)] += chance
+    return levels
+
+
+# The tolerances here and below are the rounding of the numbers in the SVG.
+def check_water(card, axes, moment, turn):
+    left, floor = viewer.value(card.pan, "transform", moment)
+    across, up = viewer.value(card.zoom, "transform", moment)
+    assert floor == 0 and abs(up - axes.y_of(1)) < 0.00051
+
+    drawn = {}
+    for rect in card.columns:
+        x = left + across * (float(rect.get("x")) + float(rect.get("width")) / 2)
+        column = axes.column_at(x)
+        assert abs(x - axes.middle_of(column)) < 0.07 and column not in drawn
+        [drawn[column]] = viewer.value(rect, "height", moment)
+
+    levels = by_column(axes, turn)
+    for column, height in drawn.items():
+        assert abs(height - levels[column]) <= 0.00005 + 1e-12, (column, height)
+    assert sum(levels[column] for column in axes.in_view()) >= 0.998
+    assert sum(drawn[column] for column in axes.in_view()) > 0.997
+    assert max(drawn.values()) <= axes.ceiling
+
+
+# Each turn is looked at as it has just poured, and as the next begins to, perhaps after a zoom.
+# Returns each moment, the turn that has been played by then, and the turn on the counter.
+def moments_at_rest(card):
+    moments = [(0, 0, 0)]
+    for number, pour in enumerate(card.pours, 1):
+        begins, ends = viewer.lifetime(pour)
+        moments += [(begins, number - 1, number), (ends, number, number)]
+    return moments + [(1, number, number), (viewer.STILL, number, number)]
+
+
+def check_picture(picture, lesson, search):
+    check_animations(picture)
+    fortunes = [f for turns in search.shown.values() for turn in turns for f in turn.chances]
+    step = gcd(*(fortune - lesson.start for fortune in fortunes)) or 1
+    per_column = int(viewer.text_starting(picture, "Each column holds").split()[3].replace(",", ""))
+
+    for card, (order, turns) in zip(viewer.cards(picture), search.shown.items(), strict=True):
+        assert len(card.pours) == lesson.turns
+        for moment, number, counter in moments_at_rest(card):
+            assert viewer.turn_counter(picture, moment) == f"Turn {counter} of {lesson.turns}"
+            axes = viewer.Axes(card, moment, step, per_column)
+            check_water(card, axes, moment, turns[number])
 
 
 def check(lesson):
@@ -84,11 +123,7 @@ def check(lesson):
     for order, turns in search.shown.items():
         check_turns(paragraphs, lesson, order, turns)
     check_summary(paragraphs, lesson, search)
-
-    picture = ElementTree.parse("chance.svg").getroot()
-    check_animations(picture)
-    if lesson is model.PARRONDO:
-        check_water(picture, search.shown)
+    check_picture(viewer.load("chance.svg"), lesson, search)
 
 
 for lesson in [model.PARRONDO, *model.HANDMADE, *map(model.generated, range(80))]:
