@@ -93,6 +93,82 @@ def check_water(card, axes, moment, turn):
     assert max(drawn.values()) <= axes.ceiling
 
 
+def is_at(point, x, y):
+    return abs(point[0] - x) < 0.07 and abs(point[1] - y) < 0.07
+
+
+def check_markers(card, axes, moment, lesson, turn, player):
+    column = axes.column_of(player)
+    surface = axes.y_of(by_column(axes, turn)[column])
+    assert column in axes.in_view()
+    assert is_at(viewer.value(card.duck, "transform", moment), axes.middle_of(column), surface)
+    assert is_at(viewer.value(card.wedge, "transform", moment), axes.x_of(mean(turn)), 0)
+    assert is_at(viewer.value(card.start_line, "transform", moment), axes.x_of(lesson.start), 0)
+    readout = viewer.words(viewer.only_seen(card.readouts, moment))
+    assert readout == f"duck {player}expected {decimal(mean(turn))}"
+
+
+# The duck goes straight from one column to the next, and visits no other on its way.
+def check_hop(card, pour, before, after):
+    begins, ends = viewer.lifetime(pour)
+    times, _ = viewer.keys(viewer.animation_of(card.duck, "transform"))
+    path = [viewer.value(card.duck, "transform", t)[0] for t in times if begins <= t <= ends]
+    assert path == sorted(path, reverse=after < before)
+
+
+def check_jets(axes, pour, turn):
+    flows = Counter()
+    for (source, target), chance in turn.flows.items():
+        flows[axes.column_of(source), axes.column_of(target)] += chance
+
+    drawn = {}
+    for jet in pour.iter("path"):
+        source, *_, target, _ = viewer.numbers(jet.get("d"))
+        ends = axes.column_at(source), axes.column_at(target)
+        assert ends in flows and ends not in drawn
+        drawn[ends] = float(jet.get("stroke-width"))
+
+    for ends, chance in flows.items():
+        thickness = chance / axes.ceiling * min(axes.pitch * 0.8, 28)
+        if ends in drawn:
+            assert abs(drawn[ends] - thickness) < 0.0051
+        else:
+            assert thickness < 0.15 + 1e-9 or not set(ends) & set(axes.in_view())
+
+
+def check_heading(card, order):
+    if len(order) == 1:
+        assert viewer.words(card.heading).startswith(f"{order} alone")
+        return
+
+    box, *letters = card.heading.find("g")
+    assert "".join(map(viewer.words, letters)) == order
+    for number, pour in enumerate(card.pours, 1):
+        x = float(letters[(number - 1) % len(order)].get("x"))
+        assert all(viewer.value(box, "transform", t) == [x, 0] for t in viewer.lifetime(pour))
+
+
+def check_chart(chart, lesson, search, moments):
+    for curve, dot, turns in zip(chart.curves, chart.dots, search.shown.values(), strict=True):
+        assert len(curve) == 2 * len(turns)
+        for moment, number, _ in moments:
+            x, y = chart.width * number / lesson.turns, chart.y_of(mean(turns[number]) - lesson.start)
+            assert -0.07 < y < chart.height + 0.07 and is_at(curve[2 * number:], x, y)
+            assert is_at(viewer.value(dot, "transform", moment), x, y)
+            assert abs(viewer.value(chart.revealed, "width", moment)[0] - x) < 0.07
+
+
+def check_ranking(picture, lesson, search):
+    *_, side, _ = picture.findall("g")
+    title, note, *cells = map(viewer.words, side.findall("g")[-1].iter("text"))
+    assert title == f"Best of {model.counted(len(search.expected), 'order')}"
+    assert note == f"by expected fortune after {model.counted(lesson.turns, 'turn')}"
+    ranked = [cell for order in search.ranking for cell in (order, decimal(search.expected[order]))]
+    assert cells == ranked[:max(len(cells), 10)]
+    assert viewer.words(picture.find("title")) == search.verdict()
+    assert search.verdict() in map(viewer.words, picture.findall("text"))
+
+
 # Each turn is looked at as it has just poured, and as the next begins to, perhaps after a zoom.
 # Returns each moment, the turn that has been played by then, and the turn on the counter.
 def moments_at_rest(card):
@@ -103,7 +179,8 @@ def moments_at_rest(card):
     return moments + [(1, number, number), (viewer.STILL, number, number)]
 
 
-def check_picture(picture, lesson, search):
+# `players` has the fortunes that were printed for each order, which the ducks have to follow.
+def check_picture(picture, lesson, search, players):
     check_animations(picture)
     fortunes = [f for turns in search.shown.values() for turn in turns for f in turn.chances]
     step = gcd(*(fortune - lesson.start for fortune in fortunes)) or 1
@@ -115,15 +192,24 @@ def check_picture(picture, lesson, search):
             assert viewer.turn_counter(picture, moment) == f"Turn {counter} of {lesson.turns}"
             axes = viewer.Axes(card, moment, step, per_column)
             check_water(card, axes, moment, turns[number])
+            check_markers(card, axes, moment, lesson, turns[number], players[order][number])
+
+        for number, pour in enumerate(card.pours, 1):
+            axes = viewer.Axes(card, viewer.lifetime(pour)[0], step, per_column)
+            check_jets(axes, pour, turns[number])
+            check_hop(card, pour, *players[order][number - 1:number + 1])
+        check_heading(card, order)
+
+    check_chart(viewer.Chart(picture), lesson, search, moments_at_rest(card))
+    check_ranking(picture, lesson, search)
 
 
 def check(lesson):
     search = model.Search(lesson)
     paragraphs = iter(run(lesson).split("\n\n"))
-    for order, turns in search.shown.items():
-        check_turns(paragraphs, lesson, order, turns)
+    players = {o: check_turns(paragraphs, lesson, o, turns) for o, turns in search.shown.items()}
     check_summary(paragraphs, lesson, search)
-    check_picture(viewer.load("chance.svg"), lesson, search)
+    check_picture(viewer.load("chance.svg"), lesson, search, players)
 
 
 for lesson in [model.PARRONDO, *model.HANDMADE, *map(model.generated, range(80))]:

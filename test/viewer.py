@@ -131,3 +131,23 @@ class Axes:
 
     def y_of(self, chance):
         return -float(chance) / self.ceiling * self.height
+
+
+# The plot of expected gains, whose curves are in the same order as the cards.
+class Chart:
+    def __init__(self, picture):
+        [plot] = [group for group in picture.iter("g") if group.find("g[@class='curves']") is not None]
+        curves, *self.dots = plot.findall("g")
+        self.curves = [numbers(curve.get("d")) for curve in curves]
+        self.revealed = plot.find("clipPath/rect")
+        self.width = float(self.revealed.get("width"))
+
+        marks = []
+        for line, label in zip(plot.findall("path"), plot.findall("text")):
+            size = {"k": 1e3, "M": 1e6, "B": 1e9, "T": 1e12}.get(label.text[-1], 1)
+            marks.append((numbers(label.text)[0] * size, numbers(line.get("d"))[1]))
+        (self.lowest, self.height), (self.highest, top) = marks[0], marks[-1]
+        assert top == 0 and all(abs(y - self.y_of(gain)) < 0.051 for gain, y in marks)
+
+    def y_of(self, gain):
+        return (self.highest - float(gain)) / (self.highest - self.lowest) * self.height
