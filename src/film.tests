@@ -41,3 +41,11 @@ test "a film ends on the expected fortune that the search found" {
     expect record(lesson, trial.order, 7, 1).frames[7].expected == trial.expected
   }
 }
+
+test "a seed gives the same player in every tank, however long it plays" (seed: Int) {
+  twins = lessons.parse(
+    "game A\nalways: win 1 at 1/2, else stay\ngame B\nalways: win 1 at 50%, else stay"
+  )
+  long = record(twins, [0], 12, seed).frames.map(frame => frame.player)
+  expect record(twins, [1, 0], 8, seed).frames.map(frame => frame.player) == long[..9]
+}

@@ -111,6 +111,14 @@ test "the picture compares the best order with each game alone" with scenarios {
   })
 }
 
+test "a refused file leaves the last picture alone" with scenarios {
+  with_tool(() => {
+    scenarios.write_file("chance.svg", "an earlier picture")
+    expect run_command("broken").exit_code == 1
+    expect saved("chance.svg") == "an earlier picture"
+  })
+}
+
 test "a description can't break the picture" with scenarios {
   with_tool(() => {
     scenarios.write_file("odd", "game A: <b> & \u{1}\nalways: stay")

@@ -21,6 +21,23 @@ test "a seed always gives the same player, and another seed gives another" {
   expect changes(coin, 1, 50) != changes(coin, 2, 50)
 }
 
+// A teacher may have noted a seed, so a change to how luck is drawn shouldn't pass unnoticed.
+expect changes("win 2 at 1/3, stay at 1/5, else lose 1", 1, 12)
+  == [0, -1, 2, 0, 2, 2, 0, -1, 2, 2, 2, 0]
+
+// Powers of two and their neighbors are where a wrong number of bits would show. The margin is over
+// four standard deviations.
+test "every ticket is drawn equally often" {
+  limit = each(1, 2, 3, 4, 5, 255, 256, 257)
+  var luck = random.new(3), counts = List.filled(limit, 0)
+  for _ in 0..limit * 200 {
+    ticket = draw_below(edit luck, Nat.from_u64(u64(limit))).to_u64() else panic("it's small")
+    counts[Int(ticket)] += 1
+  }
+
+  expect counts.all(count => (count - 200).abs() < 65)
+}
+
 // The margins are over four standard deviations.
 test "outcomes come up as often as their chances say" {
   third = each("1/3", "0.333333333333333333333333333333")

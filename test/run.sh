@@ -13,3 +13,19 @@ grep -qF 'yet repeating ABABB wins' out
 "$PROGRAM" --turns 2 --length 18 | grep -qF 'Best of 524,286 orders'
 "$PROGRAM" --turns 300 --length 3 --out long.svg > out
 grep -qF 'Turn 300 of 300' long.svg
+
+# The picture doesn't replace the games, even by way of a link.
+printf 'game A\nalways: stay\n' > games
+ln -s games link.svg
+status=0
+"$PROGRAM" games --out link.svg 2> errors || status=$?
+test "$status" = 2
+grep -qF 'always: stay' games
+
+# Output that's lost is reported.
+if test -c /dev/full; then
+  status=0
+  "$PROGRAM" games > /dev/full 2> errors || status=$?
+  test "$status" = 3
+  grep -qF 'the output is incomplete' errors
+fi
