@@ -66,9 +66,7 @@ fn split(from: State, weight: Nat, outcomes: [Outcome]) -> List<Stream> {
   }
 
   var streams = List<Stream>()
-  for at, outcome in outcomes {
-    invariant volume(streams) == weight.value() * weight_of(outcomes[..at])
-
+  for outcome in outcomes {
     if outcome.weight.is_zero() { continue }
     to = from.after(outcome.change)
     streams.push(Stream { from, to, weight: weight.mul(outcome.weight) })

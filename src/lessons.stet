@@ -153,12 +153,8 @@ fn parse_conditions(words: [Str]) -> List<Condition> {
   proved require words is ["if", ..]
   claim if succeeds { spells_conditions(words, result) }
 
-  phrases = words[1..].split_where(word => word == "and")
   proof text_splits_as_bytes_do(words[1..], words[1..])
-  prove phrases == notation.phrases_of(words)
-  conditions = phrases.map(phrase => parse_condition(phrase))
-  prove every at, condition in conditions { spells_condition(phrases[at], condition) }
-  conditions
+  words[1..].split_where(word => word == "and").map(phrase => parse_condition(phrase))
 }
 
 fn parse_condition(words: [Str]) -> Condition {

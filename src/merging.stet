@@ -16,11 +16,6 @@ pub spec fn merges(distribution: Distribution, paths: [Path]) -> Bool {
     }
 }
 
-proof fn only_one_entry_matches(weights: Map<State, Nat>, state: State, amount: Int) {
-  claim weights.entry_list().sum(entry => if entry.key == state { amount } else { 0 })
-    == if weights.has(state) { amount } else { 0 }
-}
-
 // What a path adds to a weighted sum by way of this entry.
 spec fn contribution(
   entry: MapEntry<State, Nat>,
@@ -64,7 +59,6 @@ proof fn same_sums(distribution: Distribution, paths: [Path], f: fn(Int, LastRes
   } by {
     state = State { fortune: path.fortune, last: path.last }
     prove path.weight <= weight_at(distribution.weights, state)
-    only_one_entry_matches(distribution.weights, state, path.weight * f(path.fortune, path.last))
   }
 
   sum_by_rows_or_columns(

@@ -54,15 +54,9 @@ pub spec fn spells_rule(
 
 pub spec fn spells_conditions(words: [List<u8>], conditions: [Condition]) -> Bool {
   if words is not ["if", ..] { return conditions.size == 0 }
-  phrases = phrases_of(words)
+  phrases = words[1..].split_where(word => word == "and")
   conditions.size == phrases.size
     and every at, condition in conditions { spells_condition(phrases[at], condition) }
-}
-
-pub spec fn phrases_of(words: [List<u8>]) -> [List<List<u8>>] {
-  require words.size > 0
-
-  words[1..].split_where(word => word == "and")
 }
 
 pub spec fn spells_condition(words: [List<u8>], condition: Condition) -> Bool {

@@ -43,11 +43,6 @@ pub fn up_to(max_length: Size, game_count: Size) -> List<Order> {
       longest.has(order) == (order.size == length and every game in order { game < game_count })
     }
 
-    invariant every order in all { order.size <= length }
-    invariant every later in 0..all.size {
-      every earlier in 0..later { all[earlier].size <= all[later].size }
-    }
-
     longest = one_longer(longest, game_count)
     all.extend(longest)
   }

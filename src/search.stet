@@ -81,9 +81,6 @@ fn find_best(trials: [Trial]) -> Size {
   var best: Size = 0
   for at, trial in trials {
     invariant every earlier in trials[..at] { at_most(earlier.expected, trials[best].expected) }
-    invariant every earlier in trials[..best] {
-      not at_most(trials[best].expected, earlier.expected)
-    }
 
     if not trial.expected.is_at_most(trials[best].expected) {
       // What beats the best so far beats all that came before.

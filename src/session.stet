@@ -1,6 +1,6 @@
 // Plays one order turn by turn, keeping the distribution and the sample player in step. All that's
 // printed or drawn of a turn comes from here.
-import ./distribution { Distribution, inflow, weight_at, weight_toward }
+import ./distribution { Distribution, inflow, weight_at }
 import ./fraction { Fraction }
 import ./games { Game, State, max_turns }
 import ./lessons { Lesson }
@@ -72,6 +72,4 @@ pub fn Session.expected_fortune(self) -> Fraction {
 proof fn possible_moves_receive_flow(before: Distribution, game: Game, from: State, to: State) {
   require weight_at(before.weights, from) > 0, is_possible_move(game, from, to)
   claim inflow(before.weights.entry_list(), game, to) > 0
-
-  prove weight_toward(game.outcomes(from), from, to) > 0
 }

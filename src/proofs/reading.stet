@@ -72,6 +72,8 @@ proof fn finishing_keeps_the_text(written: WrittenGame, draft: Draft, game: Game
     game.otherwise,
     game.whole,
   )
+
+  // The same goes for each rule before the last.
   prove every at, rule in game.rules {
     spells_outcomes(body(written.rules[at]), rule.outcomes, game.whole.value())
   } by {
@@ -121,18 +123,12 @@ proof fn same_chance(
   require share.top * chance.denominator.value()
     == chance.numerator.magnitude.value() * share.bottom
   claim spells_outcome(words, is_last, change, share)
-
-  if words is [.., "at", number] and written_chance(number) is some(written) {
-    prove written.top >= 0 and written.bottom > 0
-    prove chance.numerator.value() >= 0
-  }
 }
 
+// The prover doesn't see by itself that strings and their bytes split in the same places.
 proof fn text_splits_as_bytes_do(text: [Str], bytes: [List<u8>]) {
   require text == bytes
   claim text.split_where(word => word == "and") == bytes.split_where(word => word == "and")
-
-  prove text.find_where(word => word == "and") == bytes.find_where(word => word == "and")
 
   if text.find_where(word => word == "and") is some(at) {
     text_splits_as_bytes_do(text[at + 1..], bytes[at + 1..])
