@@ -27,6 +27,7 @@
   refused.
 - Amounts are within a billion of zero, and there are at most a billion turns, so that a fortune
   can't overflow.
+- A number in a chance has at most 5,000 digits.
 - Each tank's player starts from the same seed.
 - The tanks share their columns, but each has its own vertical scale. If over 96 columns would be
   needed, each holds several fortunes. Jets that are too thin to see aren't drawn.

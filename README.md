@@ -41,19 +41,38 @@ Exact fractions grow with every turn. Parrondo's games take well under a second 
 10 s with `--length 14`, and about 20 s with `--turns 1000 --length 3`, whose picture is 16 MB.
 
 ## What's proved
-- After every turn, the exact probabilities add up to one.
-- In a turn, each fortune and last result receives exactly the probability that the game's outcomes
-  send to it. The expected fortune is the exact average over that distribution.
-- Every order up to the chosen length is tried, and none has a higher expected fortune than the one
-  that's called best.
-- The sample player only takes an outcome whose chance is above zero, and is never anywhere that
-  the distribution calls impossible.
+The claims measure the program against two definitions that it never runs. src/notation.stet says
+what a file of games means, and src/paths.stet lists every way that an order's turns could go.
+
+- If a file is accepted, the games are the ones that it spells: the same start, the same rules in
+  the same order, and exactly the conditions, stakes and chances that were written.
+- A turn uses the first rule that fits the player's fortune and last result.
+- After every turn, the table of fortunes has each possible fortune once, in order, and no other.
+  Each has exactly the probability that comes of playing the order's games in turn from the start,
+  and these add up to one. The expected fortune is their exact average.
+- Every order up to the chosen length is tried, and is judged by its expected fortune after the last
+  turn. None has a higher one than the order that's called best, and every shorter order has a lower
+  one. An order counts as winning just if it ends above the start, and as losing if below.
+- The sample player sets out from the start, only makes moves to which the turn's game gives a
+  chance above zero, and is never anywhere that the distribution calls impossible.
+
+The proofs cover runs that finish, and don't rule out a crash or running out of memory. They begin
+at the file's text and end at exact fractions, before those become text or the picture's floats.
+
+## What's checked as it runs
+- That each rule's chances add up to one is checked whenever a file is read.
+- Reducing a fraction, and giving a game's chances one denominator, rely on the library's greatest
+  common divisor, which isn't proved. Each of those divisions is checked to leave no remainder, so a
+  fault there would stop the program, and wouldn't change a probability.
 
 ## What's only tested
-- Reading a file of games, choosing the rule that fits, and playing an order's games in turn. These
-  are compared with a model that follows every path. That a rule's chances add up to one is checked
-  whenever a file is read.
-- How ties are settled, and that the player's outcomes come up as often as they should.
-- All that's printed and drawn, including reducing and rounding fractions. For Parrondo's games, the
-  printed fractions and the final water levels are compared with Python's fractions. The picture is
-  drawn with floats.
+- That a valid file is accepted, which mistakes are refused, the options, and reading and saving.
+- Ties between orders of one length, the ranking below the best, and the choice of verdict.
+- That a seed always gives the same player, and that outcomes come up as often as they should.
+- Writing the numbers out, and all of the picture. test/reference.py, which needs Python 3.10 or
+  later, runs the built program on ninety lessons and compares it with a model that uses Python's
+  fractions. It checks everything that's printed. It then plays the SVG, and after every turn
+  measures the water, the jets, the duck, the wedge and the chart against the picture's own axes.
+  Some of the lessons have several fortunes to a column.
+
+The motion within a turn or a zoom has only a few spot checks, and no test opens a browser.
