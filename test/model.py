@@ -24,7 +24,8 @@ def compared(sign, limit):
 
 
 def remainder(divisor, left):
-    return Condition(f"fortune mod {divisor} = {left}", lambda fortune, _: fortune % divisor == left)
+    text = f"fortune mod {divisor} = {left}"
+    return Condition(text, lambda fortune, _: fortune % divisor == left)
 
 
 def move(change):
@@ -173,4 +174,5 @@ def generated(seed):
         name: [rule(luck.randint(1, 2)) for _ in range(luck.randint(0, 3))] + [rule(0)]
         for name in luck.sample("ABCXYZ", luck.randint(1, 3))
     }
-    return Lesson(f"generated from {seed}", start, games, luck.randint(1, 11), luck.randint(1, 3), seed)
+    turns, length = luck.randint(1, 11), luck.randint(1, 3)
+    return Lesson(f"generated from {seed}", start, games, turns, length, seed)

@@ -28,7 +28,8 @@ def check_turns(paragraphs, lesson, order, turns):
     for number, turn in enumerate(turns[1:], 1):
         heading, *rows = next(paragraphs).splitlines()
         game = model.game_name(order, number)
-        assert heading == f"Order {order}, turn {number}, game {game}: expected fortune {mean(turn)}"
+        title = f"Order {order}, turn {number}, game {game}"
+        assert heading == f"{title}: expected fortune {mean(turn)}"
         listed = [[str(fortune), str(chance)] for fortune, chance in sorted(turn.chances.items())]
         assert [row.removesuffix("<- the player").split() for row in rows] == listed, heading
 
@@ -44,9 +45,10 @@ def check_summary(paragraphs, lesson, search):
     def rows(orders):
         return [f"{o} {decimal(search.expected[o])} {search.prospect(o)}" for o in orders]
 
+    played = model.counted(lesson.turns, "turn")
     tried = model.counted(len(search.expected), "order")
     assert [" ".join(line.split()) for text in paragraphs for line in text.splitlines()] == [
-        f"Expected fortune after {model.counted(lesson.turns, 'turn')}, starting from {lesson.start}",
+        f"Expected fortune after {played}, starting from {lesson.start}",
         "Each game alone:",
         *rows(lesson.games),
         f"Best of {tried}, up to length {lesson.length}:",
@@ -152,7 +154,8 @@ def check_chart(chart, lesson, search, moments):
     for curve, dot, turns in zip(chart.curves, chart.dots, search.shown.values(), strict=True):
         assert len(curve) == 2 * len(turns)
         for moment, number, _ in moments:
-            x, y = chart.width * number / lesson.turns, chart.y_of(mean(turns[number]) - lesson.start)
+            x = chart.width * number / lesson.turns
+            y = chart.y_of(mean(turns[number]) - lesson.start)
             assert -0.07 < y < chart.height + 0.07 and is_at(curve[2 * number:], x, y)
             assert is_at(viewer.value(dot, "transform", moment), x, y)
             assert abs(viewer.value(chart.revealed, "width", moment)[0] - x) < 0.07

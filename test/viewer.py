@@ -82,7 +82,7 @@ class Card:
 
 
 def cards(picture):
-    return [Card(group) for group in picture.findall("g") if group.find("linearGradient") is not None]
+    return [Card(group) for group in picture.findall("g[linearGradient]")]
 
 
 # The glasses and axes that a card shows at one moment. Neighboring fortunes differ by `step`, and a
@@ -93,11 +93,15 @@ class Axes:
         glass, *grid_lines = scenery.findall("path")
         glass_width, gap = numbers(glass.get("stroke-dasharray"))
         left, _, width = numbers(glass.get("d"))
-        self.pitch = width / round(width / (glass_width + gap))
-        self.middles = [left + glass_width / 2 + n * self.pitch for n in range(round(width / self.pitch))]
+        count = round(width / (glass_width + gap))
+        self.pitch = width / count
+        self.middles = [left + glass_width / 2 + n * self.pitch for n in range(count)]
 
         texts = scenery.findall("text")
-        marks = [(numbers(text.text)[0] / 100, -numbers(line.get("d"))[1]) for text, line in zip(texts, grid_lines)]
+        marks = [
+            (numbers(text.text)[0] / 100, -numbers(line.get("d"))[1])
+            for text, line in zip(texts, grid_lines)
+        ]
         self.ceiling, self.height = marks[-1]
         assert marks == [(self.ceiling / 2, self.height / 2), (self.ceiling, self.height)]
 
@@ -136,7 +140,7 @@ class Axes:
 # The plot of expected gains, whose curves are in the same order as the cards.
 class Chart:
     def __init__(self, picture):
-        [plot] = [group for group in picture.iter("g") if group.find("g[@class='curves']") is not None]
+        [plot] = picture.findall(".//g[@class='curves']/..")
         curves, *self.dots = plot.findall("g")
         self.curves = [numbers(curve.get("d")) for curve in curves]
         self.revealed = plot.find("clipPath/rect")
