@@ -29,3 +29,8 @@ if test -c /dev/full; then
   test "$status" = 3
   grep -qF 'the output is incomplete' errors
 fi
+
+# A picture that's sent to standard output is the same as one that's saved.
+"$PROGRAM" games --out saved.svg > out
+"$PROGRAM" games --out /dev/stdout > printed.svg 2> errors
+cmp saved.svg printed.svg
