@@ -14,6 +14,9 @@ turns, and orders of up to 5 games, so the first run ends with:
 
     Every game loses by itself, yet repeating ABABB wins.
 
+`--out` may name a pipe. If it leads to standard output, as `/dev/stdout` does, the report goes to
+standard error.
+
 ## Writing games
 
     # A line that begins with # is a comment. The start is 0 if you leave it out.

@@ -47,38 +47,55 @@ fn run(options: Options) {
   }
 
   found = search.run(lesson, options.turns, options.length)
-  save_picture(picture.draw(lesson, found, options.turns, options.seed), options)
-  print_report(lesson, found, options) catch e {
+  out: Path = if options.out is some(named) { named.path() } else { "chance.svg" }
+
+  // This is asked first, since a save replaces the file that standard output may have open.
+  shares_stdout = is_stdout(out) catch e { fail Failure { exit_code: 3, message: "{e}" } }
+  save_picture(picture.draw(lesson, found, options.turns, options.seed), out, options.file)
+  with_report_stream(shares_stdout, print => print_report(lesson, found, options, print)) catch e {
     fail Failure { exit_code: 3, message: "the output is incomplete: {e}" }
   }
 }
 
-fn save_picture(svg: Str, options: Options) {
-  out: Path = if options.out is some(named) { named.path() } else { "chance.svg" }
+// Whether `out` leads to the file or pipe that standard output does. A terminal or /dev/null keeps
+// no picture to spoil, so it doesn't count.
+fn is_stdout(out: Path) -> Bool {
+  target = io.stat(out) else return false
+  target.kind != :char_device and io.is_same_file(out, "/dev/stdout")
+}
+
+fn save_picture(svg: Str, out: Path, games_file: cli.File?) {
   {
-    if options.file is some(input) and io.is_same_file(input.path(), out) {
+    if games_file is some(input) and io.is_same_file(input.path(), out) {
       fail Failure {
         exit_code: 2,
         message: "the picture would overwrite the games: choose another --out",
       }
     }
 
-    io.save(out, svg)
+    io.save_or_print(out, add => add(svg))
   } catch io.Error(e) {
     fail Failure { exit_code: 3, message: "{e}" }
   }
 }
 
-fn print_report(lesson: Lesson, found: Search, options: Options) {
-  io.with_stdout(print => {
-    if options.exact {
-      for trial in found.compared() {
-        report.print_turns(lesson, trial.order, options.turns, options.seed, print)
-      }
-    }
+// The report goes to standard error if the picture has taken standard output.
+fn with_report_stream(is_stdout_taken: Bool, fill: fn(fn([u8]) fails io.Error) fails io.Error) {
+  if is_stdout_taken { fill(write_stderr) } else { io.with_stdout(fill) }
+}
 
-    print(report.summary(lesson, found, options.turns, options.length))
-  })
+fn write_stderr(text: [u8]) {
+  if Stderr.write(text) is :failed(reason) { fail io.Error { path: "standard error", reason } }
+}
+
+fn print_report(lesson: Lesson, found: Search, options: Options, print: fn([u8]) fails io.Error) {
+  if options.exact {
+    for trial in found.compared() {
+      report.print_turns(lesson, trial.order, options.turns, options.seed, print)
+    }
+  }
+
+  print(report.summary(lesson, found, options.turns, options.length))
 }
 
 fn main() -> u8 {
