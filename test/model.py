@@ -5,6 +5,7 @@ import random
 from collections import defaultdict, namedtuple
 from fractions import Fraction
 from itertools import product
+from string import ascii_uppercase
 
 Condition = namedtuple("Condition", "text holds")
 Outcome = namedtuple("Outcome", "change chance text")
@@ -144,6 +145,7 @@ HANDMADE = [
     Lesson("nothing moves", 5, {"A": [Rule([], outcomes(rest=0))]}, 4, 2, 7),
     Lesson("a sure slide", 0, {"A": [coin("0")], "B": [coin("0", loss=2)]}, 120, 1, 8),
     Lesson("one turn, and ties", 0, {name: [coin("1/2")] for name in "ZYXWVUT"}, 1, 2, -9),
+    Lesson("every letter", 0, {name: [coin(f"{ord(name)}%")] for name in ascii_uppercase}, 2, 1, 9),
 ]
 
 

@@ -161,6 +161,15 @@ def check_chart(chart, lesson, search, moments):
             assert abs(viewer.value(chart.revealed, "width", moment)[0] - x) < 0.07
 
 
+# A viewer goes by a curve's color and any name on its dot, and these have to fit just its own tank.
+def check_chart_key(chart, cards):
+    for card, color, dot in zip(cards, chart.colors, chart.dots, strict=True):
+        assert dot.find("circle").get("fill") == color
+        name = viewer.words(dot)
+        fitting = [other for other in cards if other.color == color and name in ("", other.name)]
+        assert fitting == [card], [other.name for other in fitting]
+
+
 def check_ranking(picture, lesson, search):
     *_, side, _ = picture.findall("g")
     title, note, *cells = map(viewer.words, side.findall("g")[-1].iter("text"))
@@ -204,6 +213,7 @@ def check_picture(picture, lesson, search, players):
         check_heading(card, order)
 
     check_chart(viewer.Chart(picture), lesson, search, moments_at_rest(card))
+    check_chart_key(viewer.Chart(picture), viewer.cards(picture))
     check_ranking(picture, lesson, search)
 
 

@@ -75,6 +75,8 @@ def turn_counter(picture, moment):
 class Card:
     def __init__(self, card):
         self.heading, self.readouts, tank = card.findall("g")
+        title = self.heading.find(".//tspan")
+        self.name, self.color = title.text.removesuffix(" alone"), title.get("fill")
         *self.sceneries, contents, self.start_line, self.wedge, self.duck = tank.findall("g")
         self.pours, self.pan = contents
         self.zoom = self.pan.find("g")
@@ -143,6 +145,7 @@ class Chart:
         [plot] = picture.findall(".//g[@class='curves']/..")
         curves, *self.dots = plot.findall("g")
         self.curves = [numbers(curve.get("d")) for curve in curves]
+        self.colors = [curve.get("stroke") for curve in curves]
         self.revealed = plot.find("clipPath/rect")
         self.width = float(self.revealed.get("width"))
 
