@@ -31,5 +31,6 @@
 - Each tank's player starts from the same seed.
 - The tanks share their columns, but each has its own vertical scale. If over 96 columns would be
   needed, each holds several fortunes. Jets that are too thin to see aren't drawn.
+- Colors repeat after five games, so a game's curve in the chart also carries its letter.
 - The picture shows the first 60 characters of a description.
 - The picture replaces any file with its name, except the file of games.

@@ -2,6 +2,8 @@
 import markup
 import ./animation { Track, number }
 import ./film { Film }
+import ./lessons { Lesson }
+import ./orders { Order }
 import ./palette
 import ./staging { Staging }
 import ./tank { settled }
@@ -42,10 +44,11 @@ fn gains(film: Film, start: Int) -> List<F64> {
 
 fn x_of(turn: Int, plan: Staging) -> F64 { F64(turn) / F64(plan.turns) * width }
 
-pub fn draw(films: [Film], start: Int, plan: Staging) -> Html {
+pub fn draw(lesson: Lesson, films: [Film], plan: Staging) -> Html {
+  start = lesson.start
   axis = Axis.covering(films.flat_map(film => gains(film, start)))
   curves = films.map(film => curve(gains(film, start), palette.of(film.order).main, axis, plan))
-  dots = films.map(film => dot(gains(film, start), palette.of(film.order).main, axis, plan))
+  dots = films.map(film => dot(gains(film, start), badge(lesson, film.order), axis, plan))
   revealed = progress_track(plan, turn => [x_of(turn, plan)])
   """
     {grid_lines(axis)}
@@ -87,9 +90,16 @@ fn curve(gains_by_turn: [F64], color: Str, axis: Axis, plan: Staging) -> Html {
   "<path stroke='{color}' d='M{points.join("L")}'/>"
 }
 
-fn dot(gains_by_turn: [F64], color: Str, axis: Axis, plan: Staging) -> Html {
+fn dot(gains_by_turn: [F64], shape: Html, axis: Axis, plan: Staging) -> Html {
   track = progress_track(plan, turn => [x_of(turn, plan), axis.y(gains_by_turn[turn])])
-  track.transform("translate", "<circle r='4.5' fill='{color}'/>")
+  track.transform("translate", shape)
+}
+
+// Games may share a color, so each has its letter too. A mixed order's color is its own.
+fn badge(lesson: Lesson, order: Order) -> Html {
+  disc: Html = "<circle r='7' fill='{palette.of(order).main}'/>"
+  [game] = order else return disc
+  "{disc}<text class='badge' y='3.6' text-anchor='middle'>{lesson.games[game].name}</text>"
 }
 
 // Moves from each turn's value to the next while the water pours.

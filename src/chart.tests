@@ -1,5 +1,3 @@
-import ./lessons
-
 fn labels(gains_seen: [F64]) -> Text {
   axis = Axis.covering(gains_seen)
   List
@@ -20,14 +18,15 @@ test "every gain is inside the plot" (a: Int, b: Int, divisor: u32) {
 }
 
 test "a curve shows the gain since the start" {
-  films = [film.record(lessons.parse("start 50\ngame A\nalways: lose 1"), [0], 2, 1)]
-  expect draw(films, 50, staging.plan(films)).text().contains("d='M0 0L148 155L296 310'")
+  lesson = lessons.parse("start 50\ngame A\nalways: lose 1")
+  films = [film.record(lesson, [0], 2, 1)]
+  expect draw(lesson, films, staging.plan(films)).text().contains("d='M0 0L148 155L296 310'")
 }
 
 test "the first and sixth games don't look alike" {
   lesson = lessons.parse("ABCDEF".char_list().map(name => "game {name}\nalways: stay\n").join(""))
   (first, sixth) = (film.record(lesson, [0], 2, 1), film.record(lesson, [5], 2, 1))
   plan = staging.plan([first, sixth])
-  is_alike = draw([first], 0, plan).text() == draw([sixth], 0, plan).text()
+  is_alike = draw(lesson, [first], plan).text() == draw(lesson, [sixth], plan).text()
   expect not is_alike
 }

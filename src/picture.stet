@@ -102,7 +102,7 @@ fn side_cards(lesson: Lesson, found: Search, films: [Film], plan: Staging, heigh
   """
     <rect class="card" width="{side_width}" height="{chart_card_height}" rx="12"/>
     <text class="heading" x="16" y="28">Expected gain</text>
-    <g transform="translate(62 78)">{chart.draw(films, lesson.start, plan)}</g>
+    <g transform="translate(62 78)">{chart.draw(lesson, films, plan)}</g>
     <g transform="translate(0 {chart_card_height + gap})">
     <rect class="card" width="{side_width}" height="{ranking_height}" rx="12"/>
     <text class="heading" x="16" y="28">Best of {found.trials.size.with_noun("order", "orders")}</text>

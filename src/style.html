@@ -4,6 +4,7 @@
   .heading { font-size: 18px; font-weight: bold }
   .note { fill: #9db1cb }
   .tick { font-size: 12px; fill: #9db1cb }
+  .badge { font-size: 10px; font-weight: bold; fill: #091324 }
   .card { fill: #111f36 }
   .glass { stroke: #fff; stroke-opacity: 0.045; fill: none }
   .grid { stroke: #fff; stroke-opacity: 0.1; fill: none }
