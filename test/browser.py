@@ -1,0 +1,59 @@
+#!/usr/bin/env python3
+# Plays pictures in Chromium, to see that no words are written over others in real fonts.
+import json
+import os
+import re
+import shutil
+import subprocess
+import sys
+from pathlib import Path
+from urllib.parse import unquote
+
+CHROMIUM = shutil.which("chromium") or sys.exit("this test needs chromium on the PATH")
+
+# Asks what's under each text at moments through the loop. The chart's dots may cross, so their
+# letters don't count.
+PAGE = """<!doctype html><meta charset="utf-8"><body style="margin: 0; width: 1280px">%s<script>
+const svg = document.querySelector("svg"), texts = [...svg.querySelectorAll("text:not(.badge)")];
+const duration = svg.querySelector("animate").getSimpleDuration();
+const found = {seen: [], overlaps: []};
+svg.pauseAnimations();
+for (const moment of [0, 0.2, 0.4, 0.6, 0.99]) {
+  svg.setCurrentTime(moment * duration);
+  for (const text of texts) {
+    const box = text.getBoundingClientRect();
+    for (let x = box.left + 1; x < box.right; x += 4) {
+      const here = document.elementsFromPoint(x, (box.top + box.bottom) / 2);
+      const owners = new Set(here.map(element => element.closest("text")));
+      const words = texts.filter(each => owners.has(each)).map(each => each.textContent);
+      found.seen.push(...words.filter(each => !found.seen.includes(each)));
+      if (words.length > 1) found.overlaps.push(words);
+    }
+  }
+}
+document.body.textContent = "FOUND" + encodeURIComponent(JSON.stringify(found));
+</script>"""
+
+
+def check(games, turns, length):
+    Path("games").write_text(games, encoding="utf-8")
+    options = [f"--turns={turns}", f"--length={length}"]
+    subprocess.check_output([os.environ["PROGRAM"], "games", *options])
+    picture = Path("chance.svg").read_text(encoding="utf-8")
+    Path("page.html").write_text(PAGE % picture, encoding="utf-8")
+
+    flags = ["--headless", "--no-sandbox", "--window-size=1280,2400", "--user-data-dir=profile"]
+    page = subprocess.check_output(
+        [CHROMIUM, *flags, "--dump-dom", "page.html"], stderr=subprocess.DEVNULL, text=True
+    )
+    found = json.loads(unquote(re.search("FOUND([^<]*)", page)[1]))
+    assert not found["overlaps"], found["overlaps"][0]
+
+    # The animation ran, and the whole picture was in the window.
+    assert {f"Turn 0 of {turns}", f"Turn {turns} of {turns}"} <= set(found["seen"])
+    assert any(words.startswith("The dashed line") for words in found["seen"])
+
+
+CAPITALS = "WHEN THE WHEEL SHOWS A NUMBER WE NAMED, WE WIN MUCH MORE MONEY"
+
+check(f"start 1000000\ngame A: {CAPITALS}\nalways: win 1 at 1/2, else lose 1", 3, 1)
