@@ -55,5 +55,22 @@ def check(games, turns, length):
 
 
 CAPITALS = "WHEN THE WHEEL SHOWS A NUMBER WE NAMED, WE WIN MUCH MORE MONEY"
+DESCRIPTIONS = [CAPITALS, "an ordinary one " * 9, "W" * 60, "Ж" * 60, "運" * 60, "🎲" * 60]
 
-check(f"start 1000000\ngame A: {CAPITALS}\nalways: win 1 at 1/2, else lose 1", 3, 1)
+for start, stake in [(0, 1), (1_000_000, 1), (-1_000_000_000, 1_000_000_000)]:
+    games = [
+        f"game {name}: {description}\nalways: win {stake} at 1/9, else lose {stake}"
+        for name, description in zip("WMABCD", DESCRIPTIONS)
+    ]
+    check("\n".join([f"start {start}", *games]), turns=14, length=1)
+
+# The longest order that mixes games, beside long numbers: W seventeen times, and then M.
+LONGEST = """
+start -1000000000
+game W
+  always: lose 999999999
+game M
+  if fortune mod 1000 = 17: win 1
+  otherwise: lose 1000000000
+"""
+check(LONGEST, turns=18, length=18)
