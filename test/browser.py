@@ -14,24 +14,28 @@ CHROMIUM = shutil.which("chromium") or sys.exit("this test needs chromium on the
 # Asks what's under each text at moments through the loop. The chart's dots may cross, so their
 # letters don't count.
 PAGE = """<!doctype html><meta charset="utf-8"><body style="margin: 0; width: 1280px">%s<script>
-const svg = document.querySelector("svg"), texts = [...svg.querySelectorAll("text:not(.badge)")];
-const duration = svg.querySelector("animate").getSimpleDuration();
-const found = {seen: [], overlaps: []};
-svg.pauseAnimations();
-for (const moment of [0, 0.2, 0.4, 0.6, 0.99]) {
-  svg.setCurrentTime(moment * duration);
-  for (const text of texts) {
-    const box = text.getBoundingClientRect();
-    for (let x = box.left + 1; x < box.right; x += 4) {
-      const here = document.elementsFromPoint(x, (box.top + box.bottom) / 2);
-      const owners = new Set(here.map(element => element.closest("text")));
-      const words = texts.filter(each => owners.has(each)).map(each => each.textContent);
-      found.seen.push(...words.filter(each => !found.seen.includes(each)));
-      if (words.length > 1) found.overlaps.push(words);
+// The animation's clock doesn't start until just after the page has loaded.
+onload = () => setTimeout(() => {
+  const svg = document.querySelector("svg");
+  const texts = [...svg.querySelectorAll("text:not(.badge)")];
+  const duration = svg.querySelector("animate").getSimpleDuration();
+  const found = {seen: [], overlaps: []};
+  svg.pauseAnimations();
+  for (const moment of [0, 0.2, 0.4, 0.6, 0.99]) {
+    svg.setCurrentTime(moment * duration);
+    for (const text of texts) {
+      const box = text.getBoundingClientRect();
+      for (let x = box.left + 1; x < box.right; x += 4) {
+        const here = document.elementsFromPoint(x, (box.top + box.bottom) / 2);
+        const owners = new Set(here.map(element => element.closest("text")));
+        const words = texts.filter(each => owners.has(each)).map(each => each.textContent);
+        found.seen.push(...words.filter(each => !found.seen.includes(each)));
+        if (words.length > 1) found.overlaps.push(words);
+      }
     }
   }
-}
-document.body.textContent = "FOUND" + encodeURIComponent(JSON.stringify(found));
+  document.body.textContent = "FOUND" + encodeURIComponent(JSON.stringify(found));
+});
 </script>"""
 
 
@@ -43,6 +47,7 @@ def check(games, turns, length):
     Path("page.html").write_text(PAGE % picture, encoding="utf-8")
 
     flags = ["--headless", "--no-sandbox", "--window-size=1280,2400", "--user-data-dir=profile"]
+    flags += ["--virtual-time-budget=5000"]  # This waits for the timeout.
     page = subprocess.check_output(
         [CHROMIUM, *flags, "--dump-dom", "page.html"], stderr=subprocess.DEVNULL, text=True
     )
