@@ -32,5 +32,6 @@
 - The tanks share their columns, but each has its own vertical scale. If over 96 columns would be
   needed, each holds several fortunes. Jets that are too thin to see aren't drawn.
 - Colors repeat after five games, so a game's curve in the chart also carries its letter.
-- The picture shows the first 60 characters of a description.
+- The picture shows up to 60 characters of a description, or 30 wide ones such as Chinese. It's cut
+  off sooner if it would reach the numbers beside it.
 - The picture replaces any file with its name, except the file of games.

@@ -1,6 +1,7 @@
 // The words that change from turn to turn.
 import markup
-import ./animation { Track }
+import unicode
+import ./animation { Track, number }
 import ./film { Film }
 import ./lessons { Lesson }
 import ./palette
@@ -9,6 +10,11 @@ import ./tank { drained }
 
 const letter_pitch = 22
 const max_description = 60
+
+// These are in pixels. The viewer chooses the font, so the widths allow for a wide one.
+const letters_x = 124
+const readout_words_width = 132
+pub const digit_width = 9
 
 // Shows each frame's caption from the moment that its turn reaches `progress`.
 fn for_each_frame(staging: Staging, progress: F64, caption: fn(Int) -> Html) -> List<Html> {
@@ -39,27 +45,34 @@ pub fn readout(film: Film, staging: Staging) -> List<Html> {
   })
 }
 
-pub fn heading(lesson: Lesson, film: Film, staging: Staging) -> Html {
+// What the film's widest readout needs, with a gap before it.
+fn readout_width(film: Film) -> Int {
+  digits = film.frames.map(frame => "{frame.player}{frame.expected.decimal(4)}".size)
+  readout_words_width + digit_width * (digits.max() else panic("a film has its start"))
+}
+
+pub fn scale_to_fit(width: Int, room: Int) -> Text { number(min(1.0, F64(room) / F64(width)), 2) }
+
+// The heading shares a line of this width with the readout, and keeps to what that leaves.
+pub fn heading(lesson: Lesson, film: Film, staging: Staging, line_width: Int) -> Html {
   color = palette.of(film.order).main
+  room = line_width - readout_width(film)
   [position] = film.order else {
+    scale = scale_to_fit(film.order.size * letter_pitch, room - letters_x)
     return """
       <text class="heading"><tspan fill="{color}">Best order</tspan></text>
-      <g transform="translate(124 0)">{letters(lesson, film, staging)}</g>
+      <g transform="translate({letters_x} 0) scale({scale})">{letters(lesson, film, staging)}</g>
       """
   }
 
+  // The inner svg cuts off any text that's still too wide.
   game = lesson.games[position]
   """
-    <text><tspan class="heading" fill="{color}">{game.name} alone</tspan><tspan class="note" dx="12">{shortened(game.description)}</tspan></text>
+    <svg y="-24" width="{room}" height="36"><text y="24"><tspan class="heading" fill="{color}">{game.name} alone</tspan><tspan class="note" dx="12">{shortened(game.description)}</tspan></text></svg>
     """
 }
 
-fn shortened(description: Str) -> Text {
-  if description.char_count() <= max_description { return description }
-  var kept = ""
-  for c in description.char_list()[..max_description - 1] { kept.push_char(c) }
-  "{kept}…"
-}
+fn shortened(description: Str) -> Text { unicode.truncate(description, max_description) }
 
 // Spells out the order, with a box that moves to the game that's being played.
 fn letters(lesson: Lesson, film: Film, staging: Staging) -> Html {

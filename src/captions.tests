@@ -4,6 +4,7 @@ fn climb(turns: Int) -> Film {
 
 expect shortened("a coin") == "a coin"
 expect shortened("é".repeat(61)) == "é".repeat(59) + "…"
+expect shortened("運".repeat(31)) == "運".repeat(29) + "…"
 
 test "each frame has its own readout, and only the last is seen without animation" {
   shown = climb(3)

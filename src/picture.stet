@@ -25,6 +25,7 @@ const card_width = 850
 const side_width = picture_width - 2 * margin - card_width - gap
 const chart_card_height = 430
 const ranking_row_height = 26
+const ranking_letter_width = 15
 
 // What a card needs above its tank's brim and below its floor.
 const above_tank = 78
@@ -76,10 +77,11 @@ fn legend(grid: Grid, seed: Int) -> Html {
 fn card(lesson: Lesson, shown: Tank, id: Int, height: Int) -> Html {
   color = palette.of(shown.film.order)
   floor = height - below_tank
+  (line_start, line_end) = (16, card_width - 18)
   """
     <rect class="card" width="{card_width}" height="{height}" rx="12"/>
-    <g transform="translate(16 28)">{captions.heading(lesson, shown.film, shown.staging)}</g>
-    <g transform="translate({card_width - 18} 28)">{captions.readout(shown.film, shown.staging)}</g>
+    <g transform="translate({line_start} 28)">{captions.heading(lesson, shown.film, shown.staging, line_end - line_start)}</g>
+    <g transform="translate({line_end} 28)">{captions.readout(shown.film, shown.staging)}</g>
     <linearGradient id="water{id}" x2="0" y2="1"><stop stop-color="{color.deep}"/><stop offset="0.85" stop-color="{color.main}"/><stop offset="1" stop-color="{color.spray}"/></linearGradient>
     <linearGradient id="jet{id}" x2="0" y2="1"><stop stop-color="{color.spray}"/><stop offset="0.6" stop-color="{color.main}"/></linearGradient>
     <g transform="translate(52 {floor})">
@@ -118,9 +120,12 @@ fn ranking_rows(lesson: Lesson, found: Search, count: Size) -> List<Html> {
     y = 84 + at * ranking_row_height
     is_drawn = at == 0 or trial.order.size == 1
     color = if is_drawn { palette.of(trial.order).main } else { "#e6eef8" }
+    expected = trial.expected.decimal(4)
+    room = side_width - 16 - 18 - gap - expected.size * captions.digit_width
+    scale = captions.scale_to_fit(trial.order.size * ranking_letter_width, room)
     rows.push("""
-      <text x="16" y="{y}"><tspan fill="{color}" letter-spacing="1.5">{orders.name(lesson.games, trial.order)}</tspan></text>
-      <text x="{side_width - 18}" y="{y}" text-anchor="end"><tspan fill="{color}">{trial.expected.decimal(4)}</tspan></text>
+      <text transform="translate(16 {y}) scale({scale})"><tspan fill="{color}" letter-spacing="1.5">{orders.name(lesson.games, trial.order)}</tspan></text>
+      <text x="{side_width - 18}" y="{y}" text-anchor="end"><tspan fill="{color}">{expected}</tspan></text>
       """)
   }
 
