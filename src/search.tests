@@ -89,6 +89,23 @@ test "every trial matches a model that follows each path" (
   }
 }
 
+// With a twin of one game, and perhaps fewer turns than an order has games, there are many ties.
+test "the ranking begins with the best, and goes down by fortune, length and then the file" (
+  a: ModelGame,
+  b: ModelGame,
+  turns: FewTurns,
+) {
+  found = run(lessons.parse("{a.written("Z")}\n{b.written("Y")}\n{a.written("X")}"), turns, 3)
+  keys = found.ranking().map(trial => {
+    schedule = List.filled_by(turns, turn => [a, b, a][trial.order[turn % trial.order.size]])
+    (-model_total(schedule, 0, false), trial.order.size, trial.order)
+  })
+
+  expect keys.size == 3 + 6 + 24
+  expect keys[0].2 == found.best.order
+  for at in 1..keys.size { expect keys[at - 1] < keys[at] }
+}
+
 const streaks: Str = embed "../examples/streaks.games"
 
 test "games that only see the last result can lose alone and win together" {
