@@ -2,7 +2,16 @@
 
 ## Open questions
 - The spec doesn't say when the expected fortune is compared. It's compared after the last turn, so
-  the best order can change with the number of turns.
+  the best order can change with the number of turns. A lucky start can decide too: from a fortune
+  of 1, Parrondo's game B "wins" over 40 turns, though it loses in the long run. Should games be
+  judged by their long-run gain instead?
+- Should a run that's too large be refused? Today it starts, with no word on how long it will take.
+  Parrondo's games take 95 s and 1 GB for `--turns 2000 --length 1`, and a billion turns are
+  accepted. A lottery with six outcomes takes a minute and 4 GB for 40 turns, even with
+  `--length 1`. A limit on the work would stop these early, but would also refuse a patient teacher.
+- Should shared columns follow the games' rhythm? With five fortunes to a column, a coin that wins
+  or loses 1 fills two and three of them by turns. The heights are right, but a smooth bell looks
+  jagged. Ten to a column would smooth it, with half the detail.
 - "Last result" is taken to mean the one turn before, whichever game was played in it. A game can't
   look two turns back.
 
@@ -18,6 +27,7 @@
 
 ## Other rules
 - An order wins if its expected fortune ends above the start, and loses if it ends below.
+- A loss that's too small for four decimal places is written -0.0000, and such a gain still wins.
 - A tie goes to the shorter order, and then to the one whose games are defined earlier in the file.
 - A repetition such as ABAB is tried and counted, but is left out of the ranking.
 - The games don't have to lose. If one of them is best alone, it isn't drawn a second time.
@@ -34,4 +44,5 @@
 - Colors repeat after five games, so a game's curve in the chart also carries its letter.
 - The picture shows up to 60 characters of a description, or 30 wide ones such as Chinese. It's cut
   off sooner if it would reach the numbers beside it.
-- The picture replaces any file with its name, except the file of games.
+- The picture replaces any file with its name, except the file of games. It's saved after the search
+  and before the report, so if it can't be saved, no result is printed.

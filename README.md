@@ -42,6 +42,8 @@ read, and 3 if it can't write its output.
 
 Exact fractions grow with every turn. Parrondo's games take well under a second by default, about
 10 s with `--length 14`, and about 20 s with `--turns 1000 --length 3`, whose picture is 16 MB.
+Many different prizes cost far more, since every possible fortune is kept. A lottery with six
+outcomes takes about 10 s for 20 turns, but many minutes and 4 GB for the default 40.
 
 ## What's proved
 The claims measure the program against two definitions that it never runs. src/notation.stet says
@@ -70,12 +72,15 @@ at the file's text and end at exact fractions, before those become text or the p
 
 ## What's only tested
 - That a valid file is accepted, which mistakes are refused, the options, and reading and saving.
-- Ties between orders of one length, the ranking below the best, and the choice of verdict.
+- Ties between orders of one length, and the choice of verdict.
+- That the ranking runs from best to worst, and begins with the order that's called best.
 - That a seed always gives the same player, and that outcomes come up as often as they should.
 - Writing the numbers out, and all of the picture. test/reference.py, which needs Python 3.10 or
-  later, runs the built program on ninety lessons and compares it with a model that uses Python's
-  fractions. It checks everything that's printed. It then plays the SVG, and after every turn
-  measures the water, the jets, the duck, the wedge and the chart against the picture's own axes.
-  Some of the lessons have several fortunes to a column.
+  later, runs the built program on about ninety lessons and compares it with a model that uses
+  Python's fractions. It checks everything that's printed. It then plays the SVG, and after every
+  turn measures the water, the jets, the duck, the wedge and the chart against the picture's own
+  axes. Some of the lessons have several fortunes to a column.
+- That the animation runs in a browser, with no words written over others. test/browser.py needs
+  `chromium` on the PATH, and no other browser is tried.
 
-The motion within a turn or a zoom has only a few spot checks, and no test opens a browser.
+The motion within a turn or a zoom has only a few spot checks.
