@@ -1,29 +1,20 @@
 # Notes
 
 ## Open questions
-- The spec doesn't say when the expected fortune is compared. It's compared after the last turn, so
-  the best order can change with the number of turns. A lucky start can decide too: from a fortune
-  of 1, Parrondo's game B "wins" over 40 turns, though it loses in the long run. Should games be
-  judged by their long-run gain instead?
-- Should a run that's too large be refused? Today it starts, with no word on how long it will take.
-  Parrondo's games take 95 s and 1 GB for `--turns 2000 --length 1`, and a billion turns are
-  accepted. A lottery with six outcomes takes a minute and 4 GB for 40 turns, even with
-  `--length 1`. A limit on the work would stop these early, but would also refuse a patient teacher.
-- Should shared columns follow the games' rhythm? With five fortunes to a column, a coin that wins
-  or loses 1 fills two and three of them by turns. The heights are right, but a smooth bell looks
-  jagged. Ten to a column would smooth it, with half the detail.
-- "Last result" is taken to mean the one turn before, whichever game was played in it. A game can't
-  look two turns back.
+None.
 
 ## Rules that must always hold
 1. After every turn, the probabilities are exact fractions that add up to one.
 2. The chance of a fortune is what the teacher's games say that it is: nothing flows anywhere else.
 3. Every repeating order up to the chosen length is tried, and none of them has a higher expected
-   fortune than the one that's called best.
+   fortune after the last turn than the one that's called best.
 4. The sample player never makes a move that has zero probability, and a seed always gives the same
    player.
 5. A game whose chances don't add up to one is refused, and never quietly mended.
 6. The picture shows the numbers that were computed.
+7. The long-run gain is exactly what the turn-by-turn expected gain per turn tends to. An order's
+   shares add up to exactly one, and weight its rules' average winnings to exactly that gain.
+8. No order that's tried has a higher long-run gain than the leader.
 
 ## Other rules
 - An order wins if its expected fortune ends above the start, and loses if it ends below.
@@ -32,9 +23,11 @@
 - A repetition such as ABAB is tried and counted, but is left out of the ranking.
 - The games don't have to lose. If one of them is best alone, it isn't drawn a second time.
 - A fortune may go below zero, and `mod` is never negative, so -1 mod 3 is 2.
+- "Last result" is that of the one turn before, whichever game was played in it.
 - On the first turn, and after `stay`, neither `just won` nor `just lost` holds.
 - A "short" search has orders of at most 20 games, and at most a million of them. A larger one is
   refused.
+- No run is refused for the time or memory that its turns, prizes or long-run gains would take.
 - Amounts are within a billion of zero, and there are at most a billion turns, so that a fortune
   can't overflow.
 - A number in a chance has at most 5,000 digits.
@@ -46,3 +39,14 @@
   off sooner if it would reach the numbers beside it.
 - The picture replaces any file with its name, except the file of games. It's saved after the search
   and before the report, so if it can't be saved, no result is printed.
+- Orders with the same long-run gain keep the sequence of the ranking by expected fortune, so the
+  best order leads unless another has a higher gain.
+- The list of leaders leaves out repetitions, and any rotation of a higher-placed order with exactly
+  the same gain. A rotation with another gain stays.
+- Shares are listed for each game alone, then the best order and then the leader, none twice. A line
+  has every rule of its order's games, in the file's sequence, even one that's never used.
+- `--long-run` refuses a file that compares the fortune, even in a rule that can't be reached, and
+  names the first such game. Otherwise it refuses `mod` numbers whose least common multiple, over
+  the whole file, is over 60. Both come before the refusal of a search that isn't short.
+- The leader's tank is marked even if it's a game alone or the best order. A leader that's neither
+  comes last, in a color of its own.
