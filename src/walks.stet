@@ -1,0 +1,155 @@
+// Works out exact long-run averages for a random walk among a few nodes, which is a Markov chain.
+//
+// Nodes are bypassed one at a time: whoever led to one now leads to wherever it did, and is
+// credited with what would have been scored there. A node that's left with nowhere to go stands for
+// a *rut*, a set of nodes that the walk never leaves. What it scores between two visits, per turn,
+// is the rut's average. Nothing waits for the chances to settle, so a walk that cycles is no
+// harder.
+import big { Integer, Nat }
+import ./fraction { Fraction, exact_quotient }
+
+// What happens between being at a node and reaching another. Only the proportions matter: a move's
+// chance is its share of the moves' weight, and the expected turns and scores are in the same unit.
+// A move from a node to itself isn't kept.
+pub type Node { moves: Map<Size, Nat>, turns: Nat, scores: List<Integer> }
+
+// Describes one turn at node `at`. `moves` has each next node with its weight, and a score is
+// weighted as they are, so a sure score of 1 is the sum of their weights.
+pub fn Node.new(at: Size, moves: [(Size, Nat)], take scores: List<Integer>) -> Node {
+  var node = Node { moves: Map(), turns: Nat.zero(), scores }
+  for (to, weight) in moves {
+    node.turns = node.turns.add(weight)
+    if to != at and not weight.is_zero() { node.add_move(to, weight) }
+  }
+
+  node
+}
+
+fn Node.add_move(edit self, to: Size, weight: Nat) {
+  edit total = @moves.get_or_insert(to, Nat.zero())
+  total = total.add(weight)
+}
+
+fn Node.is_rut(self) -> Bool { @moves.is_empty() }
+
+fn Node.weight(self) -> Nat {
+  var total = Nat.zero()
+  for _, weight in @moves { total = total.add(weight) }
+  total
+}
+
+// Replaces the move from this node, `at`, to the node `via` with the moves onward from there.
+fn Node.bypass(edit self, at: Size, via: Size, onward: Node) {
+  theirs = @moves.swap_remove(via) else panic("the node leads there")
+  ours = onward.weight()
+  for _, edit weight in @moves { weight = weight.mul(ours) }
+  for to, weight in onward.moves {
+    if to != at { @add_move(to, weight.mul(theirs)) }
+  }
+
+  @turns = @turns.mul(ours).add(onward.turns.mul(theirs))
+  for kind, edit score in @scores {
+    score = times(score, ours).add(times(onward.scores[kind], theirs))
+  }
+
+  @cancel_common_factor()
+}
+
+// Without this, the numbers would double in length with each bypass.
+fn Node.cancel_common_factor(edit self) {
+  var common = @turns
+  for _, weight in @moves { common = common.gcd(weight) }
+  for score in @scores { common = common.gcd(score.magnitude) }
+
+  @turns = exact_quotient(@turns, common)
+  for _, edit weight in @moves { weight = exact_quotient(weight, common) }
+  for edit score in @scores { score = divided(score, common) }
+}
+
+fn times(n: Integer, factor: Nat) -> Integer {
+  Integer.from_sign_and_magnitude(n.negative, n.magnitude.mul(factor))
+}
+
+fn divided(n: Integer, divisor: Nat) -> Integer {
+  Integer.from_sign_and_magnitude(n.negative, exact_quotient(n.magnitude, divisor))
+}
+
+// Every node but the ruts has been bypassed. Each leads only to those before it in `sequence`.
+pub type Walk { nodes: List<Node>, sequence: List<Size> }
+
+pub fn Walk.new(take given: List<Node>) -> Walk {
+  var nodes = given, sources = List.filled(nodes.size, Set<Size>())
+  for at, node in nodes {
+    for to, _ in node.moves { sources[to].add(at) }
+  }
+
+  var waiting = List.filled_by(nodes.size, at => Size(at))
+  var ruts = List<Size>(), bypassed = List<Size>()
+
+  // Any node would do, but this one makes the fewest new moves.
+  while waiting.find_min_by(at => sources[at].size * nodes[at].moves.size) is some(cheapest) {
+    via = waiting.swap_remove(cheapest)
+    onward = copy nodes[via]
+    if onward.is_rut() {
+      ruts.push(via)
+      continue
+    }
+
+    for to, _ in onward.moves { _ = sources[to].swap_remove(via) }
+    for at in sources[via].keys() {
+      nodes[at].bypass(at, via, onward)
+      for to, _ in onward.moves {
+        if to != at { sources[to].add(at) }
+      }
+    }
+
+    bypassed.push(via)
+  }
+
+  Walk { nodes, sequence: ruts + bypassed.reversed() }
+}
+
+// Returns one kind of score's long-run average per turn, for a walk from each node. Outside a rut,
+// that's the mean of the averages of the nodes that come next.
+pub fn Walk.averages(self, kind: Size) -> Values {
+  var values = Values.zeros(@nodes.size)
+  for at in @sequence {
+    node = @nodes[at]
+    if node.is_rut() {
+      values.set(at, times(node.scores[kind], values.denominator), node.turns)
+    } else {
+      values.set(at, values.weighted_sum(node.moves), node.weight())
+    }
+  }
+
+  values
+}
+
+// A fraction for each node.
+pub data Values { numerators: List<Integer>, denominator: Nat }
+
+fn Values.zeros(count: Size) -> Values {
+  Values { numerators: List.filled(count, Integer.from_int(0)), denominator: Nat.from_u64(1) }
+}
+
+pub fn Values.at(self, node: Size) -> Fraction {
+  Fraction { numerator: @numerators[node], denominator: @denominator }
+}
+
+fn Values.weighted_sum(self, moves: Map<Size, Nat>) -> Integer {
+  var total = Integer.from_int(0)
+  for to, weight in moves { total = total.add(times(@numerators[to], weight)) }
+  total
+}
+
+// Sets a numerator to `total` over `divisor`, and enlarges the denominator if that isn't whole.
+fn Values.set(edit self, at: Size, total: Integer, divisor: Nat) {
+  common = total.magnitude.gcd(divisor)
+  if common != divisor {
+    factor = exact_quotient(divisor, common)
+    @denominator = @denominator.mul(factor)
+    for edit numerator in @numerators { numerator = times(numerator, factor) }
+  }
+
+  @numerators[at] = divided(total, common)
+}
