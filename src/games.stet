@@ -1,5 +1,5 @@
 // Betting games, whose odds may depend on the player's fortune and last result.
-import big { Nat }
+import big { Integer, Nat }
 
 // With at most this much staked on each of at most this many turns, a fortune fits in an Int.
 pub const max_amount = 1_000_000_000
@@ -152,4 +152,23 @@ pub fn Game.outcomes(self, state: State) -> [Outcome] {
     some(at) => @rules[at].outcomes
     none => @otherwise
   }
+}
+
+// Returns the position of the rule that gives the outcomes. `otherwise` comes after the others.
+pub fn Game.rule_for(self, state: State) -> Size {
+  @rules.find_where(rule => rule.applies(state)) else @rules.size
+}
+
+pub fn Game.outcomes_by_rule(self) -> List<List<Outcome>> {
+  @rules.map(rule => copy rule.outcomes) + [copy @otherwise]
+}
+
+// Returns the average winnings of these outcomes, times their game's `whole`.
+pub fn weighted_winnings(outcomes: [Outcome]) -> Integer {
+  var total = Integer.from_int(0)
+  for outcome in outcomes {
+    total = total.add(outcome.weight.to_integer().mul_int(outcome.change))
+  }
+
+  total
 }
