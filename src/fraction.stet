@@ -96,6 +96,10 @@ pub fn Fraction.is_at_most(self, other: Fraction) -> Bool {
   left.compare(right) <= 0
 }
 
+pub fn Fraction.equals(self, other: Fraction) -> Bool {
+  @is_at_most(other) and other.is_at_most(self)
+}
+
 pub fn Fraction.plus(take self, other: Fraction) -> Fraction {
   left = @numerator.mul(other.denominator.to_integer())
   right = other.numerator.mul(@denominator.to_integer())

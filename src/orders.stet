@@ -22,6 +22,32 @@ pub fn is_repetition(order: Order) -> Bool {
   false
 }
 
+// Returns the first `length` games that are played if the order begins at this place.
+pub fn played_from(order: Order, place: Size, length: Size) -> Order {
+  require order.size > 0
+
+  List.filled_by(length, turn => order[(place + turn) % order.size])
+}
+
+// Whether one order is the other begun at some place, as BBA is ABB.
+pub fn is_rotation(order: Order, other: Order) -> Bool {
+  for place in 0..other.size {
+    if order == played_from(other, place, other.size) { return true }
+  }
+
+  false
+}
+
+// Whether the order sorts before all its other rotations. Every order is a rotation of just one
+// such order, or a repetition of that.
+pub fn is_first_rotation(order: Order) -> Bool {
+  for place in 1..order.size {
+    if played_from(order, place, order.size) <= order { return false }
+  }
+
+  true
+}
+
 pub spec fn is_order(order: [Size], game_count: Int) -> Bool {
   order.size > 0 and every game in order { game < game_count }
 }

@@ -20,3 +20,10 @@ test "an order is a repetition just if a shorter one plays the same games" {
     expect is_repetition(order) == repeats
   }
 }
+
+expect played_from([0, 1, 2], 2, 5) == [2, 0, 1, 2, 0]
+expect is_rotation([1, 1, 0], [0, 1, 1])
+expect not is_rotation(each([0, 2, 1], [0, 1], [0, 1, 2, 0, 1, 2]), [0, 1, 2])
+
+expect up_to(4, 2).filter(order => is_first_rotation(order))
+  == [[0], [1], [0, 1], [0, 0, 1], [0, 1, 1], [0, 0, 0, 1], [0, 0, 1, 1], [0, 1, 1, 1]]
