@@ -3,8 +3,10 @@ import cli
 import io
 import system
 import ./games { Turns }
+import ./leaders { LongRun }
 import ./lessons { Lesson }
 import ./picture
+import ./remainders { Modulus }
 import ./report
 import ./search { MaxLength, Search }
 
@@ -19,6 +21,7 @@ data Options {
   length: MaxLength = 5,  // try every order of up to N games
   seed: Int = 1,          // chooses the sample player's luck
   exact: Bool,            // also print every fortune's exact probability after each turn
+  long_run: Bool,         // also rank the orders by their gain per turn in the long run
 }
 
 Options is cli.Cli {
@@ -39,20 +42,37 @@ fn read_lesson(file: cli.File?) -> Lesson {
   }
 }
 
+fn long_run_modulus(lesson: Lesson) -> Modulus {
+  remainders.modulus(lesson.games) catch refusal {
+    reason = match refusal {
+      :compares(game) => "game {game} compares the fortune with a number"
+      :too_many_remainders =>
+        "the `mod` numbers have a least common multiple over {remainders.max_modulus}"
+    }
+
+    fail Failure { exit_code: 2, message: "--long-run can't be used, since {reason}" }
+  }
+}
+
 fn run(options: Options) {
   lesson = read_lesson(options.file)
+  modulus: Modulus? = if options.long_run { long_run_modulus(lesson) } else { none }
   if not search.is_short(lesson, options.length) {
     message = "that's over {search.max_orders.with_commas()} orders: choose a smaller --length"
     fail Failure { exit_code: 2, message }
   }
 
   found = search.run(lesson, options.turns, options.length)
+  long_run = modulus.map(common => leaders.run(lesson, found, options.length, common))
   out: Path = if options.out is some(named) { named.path() } else { "chance.svg" }
 
   // This is asked first, since a save replaces the file that standard output may have open.
   shares_stdout = is_stdout(out) catch e { fail Failure { exit_code: 3, message: "{e}" } }
   save_picture(picture.draw(lesson, found, options.turns, options.seed), out, options.file)
-  with_report_stream(shares_stdout, print => print_report(lesson, found, options, print)) catch e {
+  with_report_stream(
+    shares_stdout,
+    print => print_report(lesson, found, long_run, options, print),
+  ) catch e {
     fail Failure { exit_code: 3, message: "the output is incomplete: {e}" }
   }
 }
@@ -88,14 +108,23 @@ fn write_stderr(text: [u8]) {
   if Stderr.write(text) is :failed(reason) { fail io.Error { path: "standard error", reason } }
 }
 
-fn print_report(lesson: Lesson, found: Search, options: Options, print: fn([u8]) fails io.Error) {
+fn print_report(
+  lesson: Lesson,
+  found: Search,
+  long_run: LongRun?,
+  options: Options,
+  print: fn([u8]) fails io.Error,
+) {
   if options.exact {
-    for trial in found.compared() {
-      report.print_turns(lesson, trial.order, options.turns, options.seed, print)
+    for order in leaders.compared(found, long_run) {
+      report.print_turns(lesson, order, options.turns, options.seed, print)
     }
   }
 
   print(report.summary(lesson, found, options.turns, options.length))
+  if long_run is some(known) {
+    print("\n{report.long_run_summary(lesson, found, known, options.length, options.exact)}")
+  }
 }
 
 fn main() -> u8 {

@@ -1,7 +1,9 @@
 // What the command prints.
 import io
 import unicode
+import ./fraction { Fraction }
 import ./games { Turns }
+import ./leaders { LongRun }
 import ./lessons { Lesson }
 import ./orders { Order }
 import ./search { MaxLength, Search, Trial }
@@ -22,8 +24,20 @@ fn prospect(lesson: Lesson, trial: Trial) -> Prospect {
   claim (result == :winning) == (total > at_start)
   claim (result == :losing) == (total < at_start)
 
-  gain = trial.expected.minus(lesson.start).numerator
-  if gain.is_zero() { :fair } else if gain.negative { :losing } else { :winning }
+  prospect_of(trial.expected.minus(lesson.start))
+}
+
+fn prospect_of(gain: Fraction) -> Prospect {
+  claim (result == :winning) == (gain.numerator.value() > 0)
+  claim (result == :losing) == (gain.numerator.value() < 0)
+
+  if gain.numerator.is_zero() {
+    :fair
+  } else if gain.numerator.negative {
+    :losing
+  } else {
+    :winning
+  }
 }
 
 // Says in one sentence what the search found.
@@ -63,6 +77,64 @@ fn trial_table(lesson: Lesson, trials: [Trial]) -> Text {
   })
 
   unicode.format_table(rows, [:left, :right])
+}
+
+// Says in one sentence or two what leads in the long run.
+pub fn long_run_verdict(lesson: Lesson, found: Search, long_run: LongRun) -> Text {
+  leads = "In the long run the leader is {with_prospect(lesson, long_run, long_run.leader)}."
+  if long_run.leader == found.best.order { return leads }
+  "{leads} It overtakes {with_prospect(lesson, long_run, found.best.order)}."
+}
+
+fn with_prospect(lesson: Lesson, long_run: LongRun, order: Order) -> Text {
+  "{orders.name(lesson.games, order)}, which {prospect_of(long_run.gain(order)).verb}"
+}
+
+pub fn long_run_summary(
+  lesson: Lesson,
+  found: Search,
+  long_run: LongRun,
+  max_length: MaxLength,
+  is_exact: Bool,
+) -> Text {
+  tried = found.trials.size.with_noun("order", "orders")
+  alone = found.alone().map(trial => copy trial.order)
+  shares =
+    leaders.compared(found, long_run).map(order => share_line(lesson, long_run, order, is_exact))
+  """
+    Long-run gain per turn
+
+    Each game alone:
+    {gain_table(lesson, long_run, alone, is_exact)}
+    Leaders of {tried}, up to length {max_length}:
+    {gain_table(lesson, long_run, long_run.listed(found, orders_listed), is_exact)}
+    Share of turns under each rule:
+    {shares.join("")}
+    {long_run_verdict(lesson, found, long_run)}
+
+    """
+}
+
+fn written(number: Fraction, is_exact: Bool) -> Text {
+  if is_exact { number.exact() } else { number.decimal(4) }
+}
+
+fn gain_table(lesson: Lesson, long_run: LongRun, listed: [Order], is_exact: Bool) -> Text {
+  rows = listed.map(order => {
+    (name, gain) = (orders.name(lesson.games, order), long_run.gain(order))
+    row: List<Text> = ["  {name}", written(gain, is_exact), prospect_of(gain).verb]
+    row
+  })
+
+  unicode.format_table(rows, [:left, :right])
+}
+
+fn share_line(lesson: Lesson, long_run: LongRun, order: Order, is_exact: Bool) -> Text {
+  shares = long_run.shares(lesson, order).map(share => {
+    "{lesson.games[share.game].name}{share.rule + 1} {written(share.part, is_exact)}"
+  })
+
+  "  {orders.name(lesson.games, order)}: {shares.join(", ")}\n"
 }
 
 // Prints the exact probability of every possible fortune after each turn.
