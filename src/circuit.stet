@@ -1,6 +1,7 @@
 // Playing an order forever is a walk among a few spots, since all that matters is the place in the
 // order, the fortune's remainder and the last result.
 import big { Integer }
+import parallel
 import ./fraction { Fraction }
 import ./games { Game, LastResult, State, weighted_winnings }
 import ./lessons { Lesson }
@@ -40,14 +41,13 @@ fn Circuit.stand_in(self, place: Size, state: State) -> Size {
   @number(place, State { ..state, last: last else panic("the state's own result fits") })
 }
 
-// `scores` gives what a turn at a spot is expected to score, times its game's `whole`.
-fn Circuit.walk(self, scores: fn(Spot) -> List<Integer>) -> Walk {
+fn Circuit.walk(self) -> Walk {
   Walk.new(@spots().map(spot => {
     moves = @game(spot.place).outcomes(spot.state).map(outcome => {
       (@stand_in(spot.place + 1, spot.state.after(outcome.change)), copy outcome.weight)
     })
 
-    Node.new(@number(spot.place, spot.state), moves, scores(spot))
+    Node.new(@number(spot.place, spot.state), moves)
   }))
 }
 
@@ -57,8 +57,8 @@ fn Circuit.start(self, place: Size) -> Size {
 
 // Returns the long-run gain of each rotation of the order, by the place that it begins from.
 pub fn Circuit.gains(self) -> List<Fraction> {
-  walk = @walk(spot => [weighted_winnings(@game(spot.place).outcomes(spot.state))])
-  gains = walk.averages(0)
+  winnings = @spots().map(spot => weighted_winnings(@game(spot.place).outcomes(spot.state)))
+  gains = @walk().averages(winnings)
   List.filled_by(@order.size, place => gains.at(@start(place)))
 }
 
@@ -73,14 +73,14 @@ pub fn Circuit.shares(self) -> List<Share> {
     for rule in 0..=game.rules.size { rules.push((at, rule)) }
   }
 
-  walk = @walk(spot => {
-    game = @game(spot.place)
-    used = (@order[spot.place], game.rule_for(spot.state))
-    rules.map(rule => if rule == used { game.whole.to_integer() } else { Integer.from_int(0) })
-  })
+  (walk, spots) = (@walk(), @spots())
+  parallel.map(rules, ((at, rule)) => {
+    game = @lesson.games[at]
+    uses = spots.map(spot => {
+      is_used = @order[spot.place] == at and game.rule_for(spot.state) == rule
+      if is_used { game.whole.to_integer() } else { Integer.from_int(0) }
+    })
 
-  List.filled_by(rules.size, kind => {
-    (game, rule) = rules[kind]
-    Share { game, rule, part: walk.averages(kind).at(@start(0)) }
+    Share { game: at, rule, part: walk.averages(uses).at(@start(0)) }
   })
 }

@@ -9,14 +9,13 @@ import big { Integer, Nat }
 import ./fraction { Fraction, exact_quotient }
 
 // What happens between being at a node and reaching another. Only the proportions matter: a move's
-// chance is its share of the moves' weight, and the expected turns and scores are in the same unit.
-// A move from a node to itself isn't kept.
-pub type Node { moves: Map<Size, Nat>, turns: Nat, scores: List<Integer> }
+// chance is its share of the moves' weight, and the expected turns are in the same unit. A move
+// from a node to itself isn't kept.
+pub type Node { moves: Map<Size, Nat>, turns: Nat }
 
-// Describes one turn at node `at`. `moves` has each next node with its weight, and a score is
-// weighted as they are, so a sure score of 1 is the sum of their weights.
-pub fn Node.new(at: Size, moves: [(Size, Nat)], take scores: List<Integer>) -> Node {
-  var node = Node { moves: Map(), turns: Nat.zero(), scores }
+// Describes one turn at node `at`, given each next node with its weight.
+pub fn Node.new(at: Size, moves: [(Size, Nat)]) -> Node {
+  var node = Node { moves: Map(), turns: Nat.zero() }
   for (to, weight) in moves {
     node.turns = node.turns.add(weight)
     if to != at and not weight.is_zero() { node.add_move(to, weight) }
@@ -32,14 +31,19 @@ fn Node.add_move(edit self, to: Size, weight: Nat) {
 
 fn Node.is_rut(self) -> Bool { @moves.is_empty() }
 
+fn Node.bulk(self) -> Int { @moves.size * @turns.bit_length() }
+
 fn Node.weight(self) -> Nat {
   var total = Nat.zero()
   for _, weight in @moves { total = total.add(weight) }
   total
 }
 
+// Node `at` became `ours` times itself, plus `theirs` times node `via`, all over `common`.
+type Bypass { at: Size, via: Size, ours: Nat, theirs: Nat, common: Nat }
+
 // Replaces the move from this node, `at`, to the node `via` with the moves onward from there.
-fn Node.bypass(edit self, at: Size, via: Size, onward: Node) {
+fn Node.bypass(edit self, at: Size, via: Size, onward: Node) -> Bypass {
   theirs = @moves.swap_remove(via) else panic("the node leads there")
   ours = onward.weight()
   for _, edit weight in @moves { weight = weight.mul(ours) }
@@ -48,22 +52,13 @@ fn Node.bypass(edit self, at: Size, via: Size, onward: Node) {
   }
 
   @turns = @turns.mul(ours).add(onward.turns.mul(theirs))
-  for kind, edit score in @scores {
-    score = times(score, ours).add(times(onward.scores[kind], theirs))
-  }
 
-  @cancel_common_factor()
-}
-
-// Without this, the numbers would double in length with each bypass.
-fn Node.cancel_common_factor(edit self) {
+  // If this weren't canceled, the numbers would double in length with each bypass.
   var common = @turns
   for _, weight in @moves { common = common.gcd(weight) }
-  for score in @scores { common = common.gcd(score.magnitude) }
-
   @turns = exact_quotient(@turns, common)
   for _, edit weight in @moves { weight = exact_quotient(weight, common) }
-  for edit score in @scores { score = divided(score, common) }
+  Bypass { at, via, ours, theirs, common }
 }
 
 fn times(n: Integer, factor: Nat) -> Integer {
@@ -75,7 +70,7 @@ fn divided(n: Integer, divisor: Nat) -> Integer {
 }
 
 // Every node but the ruts has been bypassed. Each leads only to those before it in `sequence`.
-pub type Walk { nodes: List<Node>, sequence: List<Size> }
+pub type Walk { nodes: List<Node>, sequence: List<Size>, bypasses: List<Bypass> }
 
 pub fn Walk.new(take given: List<Node>) -> Walk {
   var nodes = given, sources = List.filled(nodes.size, Set<Size>())
@@ -84,10 +79,11 @@ pub fn Walk.new(take given: List<Node>) -> Walk {
   }
 
   var waiting = List.filled_by(nodes.size, at => Size(at))
-  var ruts = List<Size>(), bypassed = List<Size>()
+  var ruts = List<Size>(), bypassed = List<Size>(), bypasses = List<Bypass>()
 
-  // Any node would do, but this one makes the fewest new moves.
-  while waiting.find_min_by(at => sources[at].size * nodes[at].moves.size) is some(cheapest) {
+  // Any node would do, but it's much quicker to take one that makes few new moves, of short
+  // numbers.
+  while waiting.find_min_by(at => sources[at].size * nodes[at].bulk()) is some(cheapest) {
     via = waiting.swap_remove(cheapest)
     onward = copy nodes[via]
     if onward.is_rut() {
@@ -97,7 +93,7 @@ pub fn Walk.new(take given: List<Node>) -> Walk {
 
     for to, _ in onward.moves { _ = sources[to].swap_remove(via) }
     for at in sources[via].keys() {
-      nodes[at].bypass(at, via, onward)
+      bypasses.push(nodes[at].bypass(at, via, onward))
       for to, _ in onward.moves {
         if to != at { sources[to].add(at) }
       }
@@ -106,23 +102,36 @@ pub fn Walk.new(take given: List<Node>) -> Walk {
     bypassed.push(via)
   }
 
-  Walk { nodes, sequence: ruts + bypassed.reversed() }
+  Walk { nodes, sequence: ruts + bypassed.reversed(), bypasses }
 }
 
-// Returns one kind of score's long-run average per turn, for a walk from each node. Outside a rut,
-// that's the mean of the averages of the nodes that come next.
-pub fn Walk.averages(self, kind: Size) -> Values {
+// Returns what each node is expected to score before it reaches the next, in its own unit.
+fn Walk.credited(self, scores: [Integer]) -> Values {
+  var credits = Values { numerators: copy scores, denominator: Nat.from_u64(1) }
+  for step in @bypasses {
+    own = times(credits.numerators[step.at], step.ours)
+    credits.set(step.at, own.add(times(credits.numerators[step.via], step.theirs)), step.common)
+  }
+
+  credits
+}
+
+// Returns the long-run average score per turn, for a walk from each node. A node's score is
+// weighted as its moves were, so a sure score of 1 is the sum of their weights. Outside a rut, the
+// average is the mean of those of the nodes that come next.
+pub fn Walk.averages(self, scores: [Integer]) -> Values {
+  credits = @credited(scores)
   var values = Values.zeros(@nodes.size)
   for at in @sequence {
     node = @nodes[at]
     if node.is_rut() {
-      values.set(at, times(node.scores[kind], values.denominator), node.turns)
+      values.set(at, times(credits.numerators[at], values.denominator), node.turns)
     } else {
       values.set(at, values.weighted_sum(node.moves), node.weight())
     }
   }
 
-  values
+  Values { ..values, denominator: values.denominator.mul(credits.denominator) }
 }
 
 // A fraction for each node.

@@ -1,14 +1,15 @@
 // Each node is given as its score for a turn, and the weight of its move to each node.
-fn walk_of(nodes: [(Int, List<u64>)]) -> Walk {
-  Walk.new(List.filled_by(nodes.size, at => {
-    (score, weights) = nodes[at]
-    moves = List.filled_by(weights.size, to => (Size(to), Nat.from_u64(weights[to])))
-    Node.new(at, moves, [Integer.from_int(score * Int(weights.sum()))])
+fn exact_averages(nodes: [(Int, List<u64>)]) -> Values {
+  walk = Walk.new(List.filled_by(nodes.size, at => {
+    weights = nodes[at].1
+    Node.new(at, List.filled_by(weights.size, to => (Size(to), Nat.from_u64(weights[to]))))
   }))
+
+  walk.averages(nodes.map(((score, weights)) => Integer.from_int(score * Int(weights.sum()))))
 }
 
 fn averages_of(nodes: [(Int, List<u64>)]) -> List<Text> {
-  averages = walk_of(nodes).averages(0)
+  averages = exact_averages(nodes)
   List.filled_by(nodes.size, at => averages.at(at).exact())
 }
 
@@ -55,6 +56,6 @@ test "the averages are what a long walk settles to" (drawn: [(Score, [Draw; 5]);
     })
   }
 
-  averages = walk_of(nodes).averages(0)
+  averages = exact_averages(nodes)
   for at, value in expected { expect (averages.at(at).to_float() - value).abs() < 1e-9 }
 }
