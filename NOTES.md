@@ -49,4 +49,4 @@ None.
   names the first such game. Otherwise it refuses `mod` numbers whose least common multiple, over
   the whole file, is over 60. Both come before the refusal of a search that isn't short.
 - The leader's tank is marked even if it's a game alone or the best order. A leader that's neither
-  comes last, in a color of its own.
+  comes last, in gold, and its curve is dashed so that it hides no other.

@@ -3,7 +3,9 @@ import markup
 import unicode
 import ./animation { Track, number }
 import ./film { Film }
+import ./leaders { LongRun }
 import ./lessons { Lesson }
+import ./orders { Order }
 import ./palette
 import ./staging { Staging }
 import ./tank { drained }
@@ -54,13 +56,14 @@ fn readout_width(film: Film) -> Int {
 pub fn scale_to_fit(width: Int, room: Int) -> Text { number(min(1.0, F64(room) / F64(width)), 2) }
 
 // The heading shares a line of this width with the readout, and keeps to what that leaves.
-pub fn heading(lesson: Lesson, film: Film, staging: Staging, line_width: Int) -> Html {
-  color = palette.of(film.order).main
+pub fn heading(lesson: Lesson, film: Film, best: Order, staging: Staging, line_width: Int) -> Html {
+  color = palette.of(film.order, best).main
   room = line_width - readout_width(film)
   [position] = film.order else {
     scale = scale_to_fit(film.order.size * letter_pitch, room - letters_x)
+    title = if film.order == best { "Best order" } else { "Leader" }
     return """
-      <text class="heading"><tspan fill="{color}">Best order</tspan></text>
+      <text class="heading"><tspan fill="{color}">{title}</tspan></text>
       <g transform="translate({letters_x} 0) scale({scale})">{letters(lesson, film, staging)}</g>
       """
   }
@@ -72,6 +75,19 @@ pub fn heading(lesson: Lesson, film: Film, staging: Staging, line_width: Int) ->
     """
 }
 
+// This has a line to itself, below the heading.
+pub fn long_run_gain(long_run: LongRun, order: Order) -> Html {
+  mark: Html = if order == long_run.leader {
+    "<tspan dx='14' font-weight='bold' fill='{palette.Color.gold.main}'>Long-run leader</tspan>"
+  } else {
+    ""
+  }
+
+  """
+    <text><tspan class="note">long-run gain</tspan> {long_run.gain(order).decimal(4)} <tspan class="note">per turn</tspan>{mark}</text>
+    """
+}
+
 fn shortened(description: Str) -> Text { unicode.truncate(description, max_description) }
 
 // Spells out the order, with a box that moves to the game that's being played.
@@ -79,7 +95,7 @@ fn letters(lesson: Lesson, film: Film, staging: Staging) -> Html {
   spelled = List.filled_by(film.order.size, at => {
     game = film.order[at]
     letter: Html = """
-      <text class="heading" x="{at * letter_pitch}" text-anchor="middle"><tspan fill="{palette.of([game]).main}">{lesson.games[game].name}</tspan></text>
+      <text class="heading" x="{at * letter_pitch}" text-anchor="middle"><tspan fill="{palette.of_game(game).main}">{lesson.games[game].name}</tspan></text>
       """
     letter
   })

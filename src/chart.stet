@@ -4,7 +4,7 @@ import ./animation { Track, number }
 import ./film { Film }
 import ./lessons { Lesson }
 import ./orders { Order }
-import ./palette
+import ./palette { Color }
 import ./staging { Staging }
 import ./tank { settled }
 
@@ -44,11 +44,11 @@ fn gains(film: Film, start: Int) -> List<F64> {
 
 fn x_of(turn: Int, plan: Staging) -> F64 { F64(turn) / F64(plan.turns) * width }
 
-pub fn draw(lesson: Lesson, films: [Film], plan: Staging) -> Html {
+pub fn draw(lesson: Lesson, films: [Film], best: Order, plan: Staging) -> Html {
   start = lesson.start
   axis = Axis.covering(films.flat_map(film => gains(film, start)))
-  curves = films.map(film => curve(gains(film, start), palette.of(film.order).main, axis, plan))
-  dots = films.map(film => dot(gains(film, start), badge(lesson, film.order), axis, plan))
+  curves = films.map(film => curve(gains(film, start), palette.of(film.order, best), axis, plan))
+  dots = films.map(film => dot(gains(film, start), badge(lesson, film.order, best), axis, plan))
   revealed = progress_track(plan, turn => [x_of(turn, plan)])
   """
     {grid_lines(axis)}
@@ -82,12 +82,19 @@ fn label(gain: F64, places: Size) -> Text {
   "{sign}{number(gain, places)}"
 }
 
-fn curve(gains_by_turn: [F64], color: Str, axis: Axis, plan: Staging) -> Html {
+// A leader that overtakes the best order may play just the same games for the turns that are shown.
+// So its curve is dashed and its dot is a ring, which hide nothing beneath them.
+fn curve(gains_by_turn: [F64], color: Color, axis: Axis, plan: Staging) -> Html {
   points = List.filled_by(gains_by_turn.size, turn => {
     "{number(x_of(turn, plan))} {number(axis.y(gains_by_turn[turn]))}"
   })
 
-  "<path stroke='{color}' d='M{points.join("L")}'/>"
+  path = "M{points.join("L")}"
+  if color == :gold {
+    return "<path stroke='{color.main}' stroke-dasharray='7 6' d='{path}'/>"
+  }
+
+  "<path stroke='{color.main}' d='{path}'/>"
 }
 
 fn dot(gains_by_turn: [F64], shape: Html, axis: Axis, plan: Staging) -> Html {
@@ -96,8 +103,13 @@ fn dot(gains_by_turn: [F64], shape: Html, axis: Axis, plan: Staging) -> Html {
 }
 
 // Games may share a color, so each has its letter too. A mixed order's color is its own.
-fn badge(lesson: Lesson, order: Order) -> Html {
-  disc: Html = "<circle r='7' fill='{palette.of(order).main}'/>"
+fn badge(lesson: Lesson, order: Order, best: Order) -> Html {
+  color = palette.of(order, best)
+  if color == :gold {
+    return "<circle r='9' fill='none' stroke='{color.main}' stroke-width='2.2'/>"
+  }
+
+  disc: Html = "<circle r='7' fill='{color.main}'/>"
   [game] = order else return disc
   "{disc}<text class='badge' y='3.6' text-anchor='middle'>{lesson.games[game].name}</text>"
 }

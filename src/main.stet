@@ -68,7 +68,11 @@ fn run(options: Options) {
 
   // This is asked first, since a save replaces the file that standard output may have open.
   shares_stdout = is_stdout(out) catch e { fail Failure { exit_code: 3, message: "{e}" } }
-  save_picture(picture.draw(lesson, found, options.turns, options.seed), out, options.file)
+  save_picture(
+    picture.draw(lesson, found, long_run, options.turns, options.seed),
+    out,
+    options.file,
+  )
   with_report_stream(
     shares_stdout,
     print => print_report(lesson, found, long_run, options, print),

@@ -465,3 +465,19 @@ test "--long-run refuses over 60 remainders" with scenarios {
   stderr = "chance: --long-run can't be used, since the `mod` numbers have a least common multiple over 60\n"
   check_games(text, "--long-run", CommandResult { exit_code: 2, stderr })
 }
+
+test "the leader gets a tank only if it has none, and is marked either way" with scenarios {
+  (options, tanks, verdict) = each(
+    ("-t 4", 4, "is ABABB, which wins. It overtakes AB, which loses.<"),
+    ("-t 4 -l 2", 3, "is AB, which loses.<"),
+    ("-t 4 -l 1", 2, "is B, which loses. It overtakes A, which loses.<"),
+  )
+  with_tool(() => {
+    expect run_command("--long-run {options}").exit_code == 0
+    picture = saved("chance.svg")
+    expect picture.count("<clipPath id=\"tank") == tanks
+    expect picture.count(">long-run gain<") == tanks
+    expect picture.count(">Long-run leader<") == 1
+    expect picture.contains(">In the long run the leader {verdict}")
+  })
+}

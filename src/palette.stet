@@ -8,11 +8,14 @@ pub table Color | deep: Str | main: Str | spray: Str {
   orange        | "#a85218" | "#ffa55c" | "#ffd6b3"
   lime          | "#4c7d1c" | "#a3d95f" | "#d8f2b3"
   teal          | "#0b7a78" | "#2fe0b5" | "#aaf7e4"
+  gold          | "#7d6608" | "#f2dc5d" | "#fbf3c0"
 }
 
-// Teal is kept for an order that mixes games.
+// Teal and gold are kept for the orders that mix games: the best, and a leader that overtakes it.
 const for_games: [Color] = [:blue, :violet, :rose, :orange, :lime]
 
-pub fn of(order: Order) -> Color {
-  if order is [game] { for_games[game % for_games.size] } else { :teal }
+pub fn of_game(game: Size) -> Color { for_games[game % for_games.size] }
+
+pub fn of(order: Order, best: Order) -> Color {
+  if order is [game] { of_game(game) } else if order == best { :teal } else { :gold }
 }

@@ -1,12 +1,14 @@
-// Lays out the animated SVG: a tank for each game alone, and one for the best order.
+// Lays out the animated SVG: a tank for each game alone, one for the best order, and one for any
+// long-run leader that overtakes it.
 import markup
 import ./captions
 import ./chart
 import ./film { Film }
 import ./games { Turns }
+import ./leaders { LongRun }
 import ./lessons { Lesson }
 import ./markers
-import ./orders
+import ./orders { Order }
 import ./palette
 import ./pouring
 import ./report
@@ -17,7 +19,7 @@ import ./tank { Tank }
 const style: Html = embed "style.html"
 
 const picture_width = 1280
-const header_height = 92
+const plain_header_height = 92
 const footer_height = 52
 const margin = 20
 const gap = 10
@@ -31,31 +33,41 @@ const ranking_letter_width = 15
 const above_tank = 78
 const below_tank = 34
 
-pub fn draw(lesson: Lesson, found: Search, turns: Turns, seed: Int) -> Text {
-  films = found.compared().map(trial => film.record(lesson, trial.order, turns, seed))
+// The long run adds a line of words to the header, and to each card.
+const line_height = 22
+
+pub fn draw(lesson: Lesson, found: Search, long_run: LongRun?, turns: Turns, seed: Int) -> Text {
+  films = leaders.compared(found, long_run).map(order => film.record(lesson, order, turns, seed))
   plan = staging.plan(films)
-  card_height = max(220, 660 / films.size)
+  added_height = if long_run is none { 0 } else { line_height }
+  header_height = plain_header_height + added_height
+  card_height = max(220, 660 / films.size) + added_height
   side = side_cards(lesson, found, films, plan, films.size * card_height - gap)
-  tank_height = F64(card_height - gap - above_tank - below_tank)
+  tank_height = F64(card_height - gap - added_height - above_tank - below_tank)
   tanks = (take films).map(shown => Tank.new(shown, plan, tank_height))
   height = header_height + tanks.size * card_height + footer_height
 
   var cards = List<Html>()
   for at, shown in tanks {
-    contents = card(lesson, shown, at, card_height - gap)
+    contents = card(lesson, shown, found.best.order, long_run, at, card_height - gap)
     cards.push(
       "<g transform='translate({margin} {header_height + at * card_height})'>{contents}</g>\n"
     )
   }
 
   verdict = report.verdict(lesson, found)
+  long_run_verdict: Html = match long_run {
+    some(known) => "<text x='{margin + 4}' y='{71 + line_height}'>{report.long_run_verdict(lesson, found, known)}</text>"
+    none => ""
+  }
+
   svg: Html = """
     <svg xmlns="http://www.w3.org/2000/svg" viewBox="0 0 {picture_width} {height}" role="img">
     <title>{verdict}</title>
     {style}
     <rect width="{picture_width}" height="{height}" fill="#091324"/>
     <text class="title" x="{margin + 4}" y="44">Chance poured like water</text>
-    <text x="{margin + 4}" y="71">{verdict}</text>
+    <text x="{margin + 4}" y="71">{verdict}</text>{long_run_verdict}
     <g transform="translate({picture_width - margin - 4} 44)">{captions.turn_counter(plan)}</g>
     {cards}
     <g transform="translate({margin + card_width + gap} {header_height})">{side}</g>
@@ -74,13 +86,25 @@ fn legend(grid: Grid, seed: Int) -> Html {
     """
 }
 
-fn card(lesson: Lesson, shown: Tank, id: Int, height: Int) -> Html {
-  color = palette.of(shown.film.order)
+fn card(
+  lesson: Lesson,
+  shown: Tank,
+  best: Order,
+  long_run: LongRun?,
+  id: Int,
+  height: Int,
+) -> Html {
+  color = palette.of(shown.film.order, best)
   floor = height - below_tank
   (line_start, line_end) = (16, card_width - 18)
+  gain: Html = match long_run {
+    some(known) => "<g transform='translate({line_start} {28 + line_height})'>{captions.long_run_gain(known, shown.film.order)}</g>"
+    none => ""
+  }
+
   """
     <rect class="card" width="{card_width}" height="{height}" rx="12"/>
-    <g transform="translate({line_start} 28)">{captions.heading(lesson, shown.film, shown.staging, line_end - line_start)}</g>
+    <g transform="translate({line_start} 28)">{captions.heading(lesson, shown.film, best, shown.staging, line_end - line_start)}</g>
     <g transform="translate({line_end} 28)">{captions.readout(shown.film, shown.staging)}</g>
     <linearGradient id="water{id}" x2="0" y2="1"><stop stop-color="{color.deep}"/><stop offset="0.85" stop-color="{color.main}"/><stop offset="1" stop-color="{color.spray}"/></linearGradient>
     <linearGradient id="jet{id}" x2="0" y2="1"><stop stop-color="{color.spray}"/><stop offset="0.6" stop-color="{color.main}"/></linearGradient>
@@ -95,7 +119,7 @@ fn card(lesson: Lesson, shown: Tank, id: Int, height: Int) -> Html {
     {markers.start_line(shown)}
     {markers.expected_fortune(shown)}
     {markers.duck(shown)}
-    </g>
+    </g>{gain}
     """
 }
 
@@ -104,22 +128,22 @@ fn side_cards(lesson: Lesson, found: Search, films: [Film], plan: Staging, heigh
   """
     <rect class="card" width="{side_width}" height="{chart_card_height}" rx="12"/>
     <text class="heading" x="16" y="28">Expected gain</text>
-    <g transform="translate(62 78)">{chart.draw(lesson, films, plan)}</g>
+    <g transform="translate(62 78)">{chart.draw(lesson, films, found.best.order, plan)}</g>
     <g transform="translate(0 {chart_card_height + gap})">
     <rect class="card" width="{side_width}" height="{ranking_height}" rx="12"/>
     <text class="heading" x="16" y="28">Best of {found.trials.size.with_noun("order", "orders")}</text>
     <text class="note" x="16" y="50">by expected fortune after {plan.turns.with_noun("turn", "turns")}</text>
-    {ranking_rows(lesson, found, (ranking_height - 76) / ranking_row_height)}
+    {ranking_rows(lesson, found, films, (ranking_height - 76) / ranking_row_height)}
     </g>
     """
 }
 
-fn ranking_rows(lesson: Lesson, found: Search, count: Size) -> List<Html> {
+fn ranking_rows(lesson: Lesson, found: Search, films: [Film], count: Size) -> List<Html> {
   var rows = List<Html>()
   for at, trial in found.ranking().first_items(count) {
     y = 84 + at * ranking_row_height
-    is_drawn = at == 0 or trial.order.size == 1
-    color = if is_drawn { palette.of(trial.order).main } else { "#e6eef8" }
+    is_drawn = films.any(shown => shown.order == trial.order)
+    color = if is_drawn { palette.of(trial.order, found.best.order).main } else { "#e6eef8" }
     expected = trial.expected.decimal(4)
     room = side_width - 16 - 18 - gap - expected.size * captions.digit_width
     scale = captions.scale_to_fit(trial.order.size * ranking_letter_width, room)

@@ -11,6 +11,7 @@ test "any stakes can be drawn" (
   wins: Thousandths,
   turns: FewTurns,
   seed: Int,
+  has_long_run: Bool,
 ) {
   lesson = lessons.parse("""
     start {start}
@@ -20,7 +21,9 @@ test "any stakes can be drawn" (
       if just lost: win {loss} at {wins}/1000, else stay
       otherwise: lose 1
     """)
-  svg = draw(lesson, search.run(lesson, turns, 2), turns, seed)
+  found = search.run(lesson, turns, 2)
+  long_run: LongRun? = if has_long_run { leaders.run(lesson, found, 2, 1) } else { none }
+  svg = draw(lesson, found, long_run, turns, seed)
   expect svg.ends_with("</svg>\n")
   expect not svg.contains("NaN") and not svg.contains("inf;") and not svg.contains("\"inf\"")
 }
