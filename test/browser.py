@@ -39,9 +39,9 @@ onload = () => setTimeout(() => {
 </script>"""
 
 
-def check(games, turns, length):
+def check(games, turns, length, *options):
     Path("games").write_text(games, encoding="utf-8")
-    options = [f"--turns={turns}", f"--length={length}"]
+    options = [f"--turns={turns}", f"--length={length}", *options]
     subprocess.check_output([os.environ["PROGRAM"], "games", *options])
     picture = Path("chance.svg").read_text(encoding="utf-8")
     Path("page.html").write_text(PAGE % picture, encoding="utf-8")
@@ -57,6 +57,7 @@ def check(games, turns, length):
     # The animation ran, and the whole picture was in the window.
     assert {f"Turn 0 of {turns}", f"Turn {turns} of {turns}"} <= set(found["seen"])
     assert any(words.startswith("The dashed line") for words in found["seen"])
+    return found["seen"]
 
 
 CAPITALS = "WHEN THE WHEEL SHOWS A NUMBER WE NAMED, WE WIN MUCH MORE MONEY"
@@ -68,6 +69,7 @@ for start, stake in [(0, 1), (1_000_000, 1), (-1_000_000_000, 1_000_000_000)]:
         for name, description in zip("WMABCD", DESCRIPTIONS)
     ]
     check("\n".join([f"start {start}", *games]), turns=14, length=1)
+    check("\n".join([f"start {start}", *games]), 14, 1, "--long-run")
 
 # The longest order that mixes games, beside long numbers: W seventeen times, and then M.
 LONGEST = """
@@ -79,3 +81,16 @@ game M
   otherwise: lose 1000000000
 """
 check(LONGEST, turns=18, length=18)
+
+# A long leader in wide letters, with long numbers: M pays on one remainder, and W on the rest.
+OVERTAKEN = """
+start -999999990
+game W
+  if fortune mod 15 = 14: lose 999999989
+  otherwise: win 999999976
+game M
+  if fortune mod 15 = 14: win 999999991
+  otherwise: lose 999999989
+"""
+seen = check(OVERTAKEN, 14, 15, "--long-run")
+assert f"In the long run the leader is {'W' * 14}M, which wins. It overtakes W, which wins." in seen

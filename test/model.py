@@ -149,7 +149,7 @@ HANDMADE = [
 ]
 
 
-def generated(seed):
+def generated(seed, may_compare=True):
     luck = random.Random(seed)
     unit = luck.choice([1, 1, 1, 4, 25_000])
     start = luck.randint(-9, 9) * luck.choice([1, unit])
@@ -162,7 +162,7 @@ def generated(seed):
             JUST_LOST,
             remainder(divisor, luck.randrange(divisor)),
             compared(luck.choice(list(SIGNS)), start + unit * luck.randint(-2, 2)),
-        ])
+        ][:4 if may_compare else 3])
 
     def rule(condition_count):
         spellings = ["0", "1/2", "1/3", "2/7", "0.25", ".125", "49.5%", "5%", "0.01%"]
@@ -178,3 +178,22 @@ def generated(seed):
     }
     turns, length = luck.randint(1, 11), luck.randint(1, 3)
     return Lesson(f"generated from {seed}", start, games, turns, length, seed)
+
+
+# The first turn picks a fortune's remainder. Most later moves keep it, so there are several ruts,
+# and a few lead from one remainder to another.
+def rutted(seed):
+    luck = random.Random(seed)
+    divisor = luck.randint(3, 5)
+
+    def rule(left):
+        steps = [luck.choice([1, -1, 2]) if left == 0 or luck.random() < 0.2 else 0 for _ in "ab"]
+        first, second = (step + divisor * luck.randint(-2, 2) for step in steps)
+        chance = luck.choice(["1", "1/2", "1/3", "0.1"])
+        return Rule([remainder(divisor, left)], outcomes((first, chance), rest=second))
+
+    games = {
+        name: [*map(rule, range(divisor - 1)), rule(divisor - 1)._replace(conditions=[])]
+        for name in "QP"
+    }
+    return Lesson(f"ruts from {seed}", -divisor, games, luck.randint(1, 4), 4, seed)

@@ -4,16 +4,18 @@ import os
 import subprocess
 import sys
 from collections import Counter
+from itertools import islice
 from math import gcd
 
 sys.dont_write_bytecode = True
 import model
 import viewer
+from long_run import LongRun
 from model import decimal, mean
 
 
-def run(lesson):
-    command = [os.environ["PROGRAM"], "--exact"]
+def run(lesson, *options):
+    command = [os.environ["PROGRAM"], "--exact", *options]
     if lesson is not model.PARRONDO:
         with open("games", "w") as file:
             file.write(model.text_of(lesson))
@@ -41,19 +43,44 @@ def check_turns(paragraphs, lesson, order, turns):
     return player
 
 
+def lines_of(paragraphs):
+    return [" ".join(line.split()) for text in paragraphs for line in text.splitlines()]
+
+
 def check_summary(paragraphs, lesson, search):
     def rows(orders):
         return [f"{o} {decimal(search.expected[o])} {search.prospect(o)}" for o in orders]
 
     played = model.counted(lesson.turns, "turn")
     tried = model.counted(len(search.expected), "order")
-    assert [" ".join(line.split()) for text in paragraphs for line in text.splitlines()] == [
+    assert lines_of(islice(paragraphs, 4)) == [
         f"Expected fortune after {played}, starting from {lesson.start}",
         "Each game alone:",
         *rows(lesson.games),
         f"Best of {tried}, up to length {lesson.length}:",
         *rows(search.ranking[:5]),
         search.verdict(),
+    ]
+
+
+def check_long_run_summary(paragraphs, lesson, search, long_run):
+    def rows(orders):
+        return [f"{o} {long_run.gains[o]} {long_run.prospect(o)}" for o in orders]
+
+    def shares(order):
+        parts = long_run.shares[order]
+        assert sum(parts.values()) == 1
+        return ", ".join(f"{name}{number} {part}" for (name, number), part in parts.items())
+
+    assert lines_of(paragraphs) == [
+        "Long-run gain per turn",
+        "Each game alone:",
+        *rows(lesson.games),
+        f"Leaders of {model.counted(len(search.expected), 'order')}, up to length {lesson.length}:",
+        *rows(long_run.listed),
+        "Share of turns under each rule:",
+        *(f"{order}: {shares(order)}" for order in search.shown),
+        long_run.verdict(),
     ]
 
 
@@ -164,7 +191,8 @@ def check_chart(chart, lesson, search, moments):
 # A viewer goes by a curve's color and any name on its dot, and these have to fit just its own tank.
 def check_chart_key(chart, cards):
     for card, color, dot in zip(cards, chart.colors, chart.dots, strict=True):
-        assert dot.find("circle").get("fill") == color
+        circle = dot.find("circle")
+        assert circle.get("stroke" if circle.get("fill") == "none" else "fill") == color
         name = viewer.words(dot)
         fitting = [other for other in cards if other.color == color and name in ("", other.name)]
         assert fitting == [card], [other.name for other in fitting]
@@ -217,17 +245,44 @@ def check_picture(picture, lesson, search, players):
     check_ranking(picture, lesson, search)
 
 
-def check(lesson):
+def check_long_run_picture(picture, search, long_run):
+    *_, verdict, last_line = map(viewer.words, picture.findall("text"))
+    assert (verdict, last_line) == (search.verdict(), long_run.verdict())
+    for card, order in zip(viewer.cards(picture), search.shown, strict=True):
+        mark = "Long-run leader" if order == long_run.leader else ""
+        gain = f"long-run gain {decimal(long_run.gains[order])} per turn"
+        assert list(map(viewer.words, card.long_run)) == [gain + mark]
+        assert card.name == (order if len(order) == 1 else
+                             "Best order" if order == search.best else "Leader")
+
+
+def check(lesson, *options):
     search = model.Search(lesson)
-    paragraphs = iter(run(lesson).split("\n\n"))
+    long_run = LongRun(lesson, search) if "--long-run" in options else None
+    if long_run:
+        search.shown[long_run.leader] = model.history(lesson, long_run.leader)
+
+    paragraphs = iter(run(lesson, *options).split("\n\n"))
     players = {o: check_turns(paragraphs, lesson, o, turns) for o, turns in search.shown.items()}
     check_summary(paragraphs, lesson, search)
-    check_picture(viewer.load("chance.svg"), lesson, search, players)
+    picture = viewer.load("chance.svg")
+    check_picture(picture, lesson, search, players)
+    if long_run:
+        check_long_run_summary(paragraphs, lesson, search, long_run)
+        check_long_run_picture(picture, search, long_run)
+    else:
+        assert not list(paragraphs) and not any(card.long_run for card in viewer.cards(picture))
 
 
-for lesson in [model.PARRONDO, *model.HANDMADE, *map(model.generated, range(80))]:
-    try:
-        check(lesson)
-    except Exception:
-        print(model.text_of(lesson), file=sys.stderr)
-        raise
+def check_all(lessons, *options):
+    for lesson in lessons:
+        try:
+            check(lesson, *options)
+        except Exception:
+            print(model.text_of(lesson), *options, file=sys.stderr)
+            raise
+
+
+check_all([model.PARRONDO, *model.HANDMADE, *map(model.generated, range(80))])
+check_all([model.PARRONDO, *model.HANDMADE, *map(model.rutted, range(40))], "--long-run")
+check_all([model.generated(seed, may_compare=False) for seed in range(60)], "--long-run")

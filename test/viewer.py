@@ -74,7 +74,7 @@ def turn_counter(picture, moment):
 # The parts of one order's card.
 class Card:
     def __init__(self, card):
-        self.heading, self.readouts, tank = card.findall("g")
+        self.heading, self.readouts, tank, *self.long_run = card.findall("g")
         title = self.heading.find(".//tspan")
         self.name, self.color = title.text.removesuffix(" alone"), title.get("fill")
         *self.sceneries, contents, self.start_line, self.wedge, self.duck = tank.findall("g")
