@@ -7,7 +7,7 @@ import ./games { Game, LastResult, State, weighted_winnings }
 import ./lessons { Lesson }
 import ./orders { Order }
 import ./remainders { Modulus }
-import ./walks { Node, Walk }
+import ./walks { Node, Values, Walk }
 
 // The state's fortune is only a remainder.
 data Spot { place: Size, state: State }
@@ -57,16 +57,68 @@ fn Circuit.start(self, place: Size) -> Size {
 
 // Returns the long-run gain of each rotation of the order, by the place that it begins from.
 pub fn Circuit.gains(self) -> List<Fraction> {
-  winnings = @spots().map(spot => weighted_winnings(@game(spot.place).outcomes(spot.state)))
-  gains = @walk().averages(winnings)
-  List.filled_by(@order.size, place => gains.at(@start(place)))
+  forecast = @forecast()
+  if not @confirms(forecast) { panic("the forecast holds from each turn to the next") }
+  List.filled_by(@order.size, place => forecast.gains.at(@start(place)))
+}
+
+// From each spot, the expected winnings over many turns are that many of its gain, plus its head
+// start, less the head start at the end. A head start counts in units of the gains' denominator.
+data Forecast { gains: Values, head_starts: Values }
+
+fn Circuit.forecast(self) -> Forecast {
+  (walk, spots) = (@walk(), @spots())
+  winnings = spots.map(spot => weighted_winnings(@game(spot.place).outcomes(spot.state)))
+  gains = walk.averages(winnings)
+  unit = gains.denominator.to_integer()
+  surplus = List.filled_by(spots.size, at => {
+    usual = gains.numerators[at].mul(@game(spots[at].place).whole.to_integer())
+    winnings[at].mul(unit).sub(usual)
+  })
+
+  Forecast { gains, head_starts: walk.totals(surplus) }
+}
+
+// A forecast that holds for one turn from every spot holds for any number of turns. This goes back
+// to the games themselves, so it doesn't depend on how the forecast was found.
+fn Circuit.confirms(self, forecast: Forecast) -> Bool {
+  for place in 0..@order.size {
+    for fortune in 0..@modulus {
+      if not LastResult.all.all(last => @holds_at(forecast, place, State { fortune, last })) {
+        return false
+      }
+    }
+  }
+
+  true
+}
+
+// Whether a turn is expected to leave the gain as it is, and to win that gain plus whatever head
+// start it uses up.
+fn Circuit.holds_at(self, forecast: Forecast, place: Size, state: State) -> Bool {
+  (gains, head_starts) = (forecast.gains.numerators, forecast.head_starts.numerators)
+  (game, here) = (@game(place), @number(place, state))
+  outcomes = game.outcomes(state)
+  var gain_after = Integer.from_int(0), head_start_after = Integer.from_int(0)
+  for outcome in outcomes {
+    (next, weight) = (@number(place + 1, state.after(outcome.change)), outcome.weight.to_integer())
+    gain_after = gain_after.add(weight.mul(gains[next]))
+    head_start_after = head_start_after.add(weight.mul(head_starts[next]))
+  }
+
+  whole = game.whole.to_integer()
+  surplus = weighted_winnings(outcomes).mul(forecast.gains.denominator.to_integer()).sub(gain_after)
+  used_up = whole.mul(head_starts[here]).sub(head_start_after)
+  gain_after.compare(whole.mul(gains[here])) == 0
+    and used_up.compare(surplus.mul(forecast.head_starts.denominator.to_integer())) == 0
 }
 
 // `game` and `rule` are positions, and `part` is the long-run share of turns that use the rule.
 pub data Share { game: Size, rule: Size, part: Fraction }
 
-// Returns a share for every rule of the order's games, in the file's sequence.
-pub fn Circuit.shares(self) -> List<Share> {
+// Returns a share for every rule of the order's games, in the file's sequence. They're worked out
+// apart from the order's `gain`, and then checked against it.
+pub fn Circuit.shares(self, gain: Fraction) -> List<Share> {
   var rules = List<(Size, Size)>()
   for at, game in @lesson.games {
     if not @order.has(at) { continue }
@@ -74,7 +126,7 @@ pub fn Circuit.shares(self) -> List<Share> {
   }
 
   (walk, spots) = (@walk(), @spots())
-  parallel.map(rules, ((at, rule)) => {
+  shares = parallel.map(rules, ((at, rule)) => {
     game = @lesson.games[at]
     uses = spots.map(spot => {
       is_used = @order[spot.place] == at and game.rule_for(spot.state) == rule
@@ -83,4 +135,24 @@ pub fn Circuit.shares(self) -> List<Share> {
 
     Share { game: at, rule, part: walk.averages(uses).at(@start(0)) }
   })
+
+  if not @explains(shares, gain) { panic("the shares add up to one, and give the gain") }
+  shares
+}
+
+// Whether the shares add up to one, and weight their rules' average winnings to the gain.
+fn Circuit.explains(self, shares: [Share], gain: Fraction) -> Bool {
+  var total = Fraction.of(0, 1), weighted = Fraction.of(0, 1)
+  for share in shares {
+    game = @lesson.games[share.game]
+    winnings = Fraction {
+      numerator: weighted_winnings(game.outcomes_of(share.rule)).mul(share.part.numerator),
+      denominator: game.whole.mul(share.part.denominator),
+    }
+
+    total = total.plus(share.part).lowest_terms()
+    weighted = weighted.plus(winnings).lowest_terms()
+  }
+
+  total.equals(Fraction.of(1, 1)) and weighted.equals(gain)
 }

@@ -8,7 +8,8 @@ fn exact_gains(text: Str, order: Order) -> List<Text> {
 }
 
 fn exact_shares(text: Str, order: Order) -> List<Text> {
-  circuit_of(text, order).shares().map(share => share.part.exact())
+  circuit = circuit_of(text, order)
+  circuit.shares(circuit.gains()[0]).map(share => share.part.exact())
 }
 
 const fair_parrondo = """
@@ -44,4 +45,30 @@ test "an outcome with no chance is no way out of a rut" {
   stuck = "game A\nif just won: lose 1 at 0, else win 2\nif just lost: lose 5\notherwise: win 1"
   expect exact_gains(stuck, [0]) == ["2"]
   expect exact_shares(stuck, [0]) == ["1", "0", "0"]
+}
+
+test "a forecast isn't confirmed if one number is wrong, or if every gain is" {
+  circuit = circuit_of(fair_parrondo, [0, 1, 1])
+  var forecast = circuit.forecast()
+  expect circuit.confirms(forecast)
+
+  at = each(0..27)
+  match each("a gain", "a head start", "every gain") {
+    "a gain" => forecast.gains.numerators[at] = forecast.gains.numerators[at].add_int(1)
+    "a head start" =>
+      forecast.head_starts.numerators[at] = forecast.head_starts.numerators[at].add_int(1)
+    else => for edit gain in forecast.gains.numerators { gain = gain.add_int(1) }
+  }
+
+  expect not circuit.confirms(forecast)
+}
+
+test "shares have to add up to one, and to give the gain" {
+  circuit = circuit_of(fair_parrondo, [1])
+  (first, second, is_right) = each((5, 8, true), (10, 16, false), (6, 7, false))
+  shares = [
+    Share { game: 1, rule: 0, part: Fraction.of(first, 13) },
+    Share { game: 1, rule: 1, part: Fraction.of(second, 13) },
+  ]
+  expect circuit.explains(shares, Fraction.of(0, 1)) == is_right
 }

@@ -159,8 +159,8 @@ pub fn Game.rule_for(self, state: State) -> Size {
   @rules.find_where(rule => rule.applies(state)) else @rules.size
 }
 
-pub fn Game.outcomes_by_rule(self) -> List<List<Outcome>> {
-  @rules.map(rule => copy rule.outcomes) + [copy @otherwise]
+pub fn Game.outcomes_of(self, rule: Size) -> [Outcome] {
+  if rule == @rules.size { @otherwise } else { @rules[rule].outcomes }
 }
 
 // Returns the average winnings of these outcomes, times their game's `whole`.

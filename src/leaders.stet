@@ -63,7 +63,7 @@ fn find_leader(found: Search, gains: Map<Order, Fraction>) -> Order {
 pub fn LongRun.gain(self, order: Order) -> read Fraction { gain_of(@gains, order) }
 
 pub fn LongRun.shares(self, lesson: Lesson, order: Order) -> List<Share> {
-  Circuit { lesson, order, modulus: @modulus }.shares()
+  Circuit { lesson, order, modulus: @modulus }.shares(@gain(order))
 }
 
 // Returns the first `count` orders by long-run gain, and then the best order if it isn't one of

@@ -134,8 +134,22 @@ pub fn Walk.averages(self, scores: [Integer]) -> Values {
   Values { ..values, denominator: values.denominator.mul(credits.denominator) }
 }
 
+// Returns the expected total score from each node, until the walk is at one that stands for a rut.
+pub fn Walk.totals(self, scores: [Integer]) -> Values {
+  credits = @credited(scores)
+  var values = Values.zeros(@nodes.size)
+  for at in @sequence {
+    node = @nodes[at]
+    if node.is_rut() { continue }
+    own = times(credits.numerators[at], values.denominator)
+    values.set(at, own.add(values.weighted_sum(node.moves)), node.weight())
+  }
+
+  Values { ..values, denominator: values.denominator.mul(credits.denominator) }
+}
+
 // A fraction for each node.
-pub data Values { numerators: List<Integer>, denominator: Nat }
+pub data Values { numerators: List<Integer>, denominator: Nat } where not denominator.is_zero()
 
 fn Values.zeros(count: Size) -> Values {
   Values { numerators: List.filled(count, Integer.from_int(0)), denominator: Nat.from_u64(1) }
