@@ -1,12 +1,18 @@
 // Playing an order forever is a walk among a few spots, since all that matters is the place in the
 // order, the fortune's remainder and the last result.
+part proofs/forecasts
+
 import big { Integer }
 import parallel
 import ./fraction { Fraction }
-import ./games { Game, LastResult, State, weighted_winnings }
+import ./games { Game, LastResult, Outcome, State, odds, weight_of, weighted_winnings, winnings_of }
 import ./lessons { Lesson }
-import ./orders { Order }
-import ./remainders { Modulus }
+import ./orders { Order, is_order }
+import ./paths {
+  Count, stays_within, Path, branches, game_for, is_near, one_turn_later, paths_after, result_of,
+  tends_to, total_weight,
+}
+import ./remainders { Modulus, go_by, multiples_leave_nothing }
 import ./walks { Node, Values, Walk }
 
 // The state's fortune is only a remainder.
@@ -57,9 +63,26 @@ fn Circuit.start(self, place: Size) -> Size {
 
 // Returns the long-run gain of each rotation of the order, by the place that it begins from.
 pub fn Circuit.gains(self) -> List<Fraction> {
+  proved require @is_playable()
+  claim result.size == @order.size
+  claim every place, gain in result {
+    every order: Order {
+      if @follows(order, place) { tends_to(@lesson, order, gain) }
+    }
+  }
+
   forecast = @forecast()
   if not @confirms(forecast) { panic("the forecast holds from each turn to the next") }
-  List.filled_by(@order.size, place => forecast.gains.at(@start(place)))
+  gains = List.filled_by(@order.size, place => forecast.gains.at(@start(place)))
+  prove every place, gain in gains {
+    every order: Order {
+      if @follows(order, place) { tends_to(@lesson, order, gain) }
+    }
+  } by {
+    gain_is_the_limit(self, forecast, order, place, gain)
+  }
+
+  gains
 }
 
 // From each spot, the expected winnings over many turns are that many of its gain, plus its head
@@ -82,6 +105,9 @@ fn Circuit.forecast(self) -> Forecast {
 // A forecast that holds for one turn from every spot holds for any number of turns. This goes back
 // to the games themselves, so it doesn't depend on how the forecast was found.
 fn Circuit.confirms(self, forecast: Forecast) -> Bool {
+  proved require @is_playable()
+  claim if result { @is_confirmed(forecast) }
+
   for place in 0..@order.size {
     for fortune in 0..@modulus {
       if not LastResult.all.all(last => @holds_at(forecast, place, State { fortune, last })) {
@@ -96,20 +122,33 @@ fn Circuit.confirms(self, forecast: Forecast) -> Bool {
 // Whether a turn is expected to leave the gain as it is, and to win that gain plus whatever head
 // start it uses up.
 fn Circuit.holds_at(self, forecast: Forecast, place: Size, state: State) -> Bool {
+  proved require @is_playable()
+  claim if result { @balances(forecast, place, state.fortune, state.last) }
+
   (gains, head_starts) = (forecast.gains.numerators, forecast.head_starts.numerators)
   (game, here) = (@game(place), @number(place, state))
   outcomes = game.outcomes(state)
   var gain_after = Integer.from_int(0), head_start_after = Integer.from_int(0)
-  for outcome in outcomes {
+  for at, outcome in outcomes {
+    invariant gain_after.value() == @sum_after(forecast.gains, place, state.fortune, outcomes[..at])
+    invariant head_start_after.value()
+      == @sum_after(forecast.head_starts, place, state.fortune, outcomes[..at])
+
     (next, weight) = (@number(place + 1, state.after(outcome.change)), outcome.weight.to_integer())
     gain_after = gain_after.add(weight.mul(gains[next]))
     head_start_after = head_start_after.add(weight.mul(head_starts[next]))
   }
 
+  prove game == game_for(@lesson, @order, place + 1)
+  prove gain_after.value() == @sum_after(forecast.gains, place, state.fortune, outcomes)
+  prove head_start_after.value() == @sum_after(forecast.head_starts, place, state.fortune, outcomes)
   whole = game.whole.to_integer()
   surplus = weighted_winnings(outcomes).mul(forecast.gains.denominator.to_integer()).sub(gain_after)
-  used_up = whole.mul(head_starts[here]).sub(head_start_after)
-  gain_after.compare(whole.mul(gains[here])) == 0
+  (gain, head_start) = (gains[here], head_starts[here])
+  prove gain.value() == @value(forecast.gains, place, state.fortune, state.last)
+  prove head_start.value() == @value(forecast.head_starts, place, state.fortune, state.last)
+  used_up = whole.mul(head_start).sub(head_start_after)
+  gain_after.compare(whole.mul(gain)) == 0
     and used_up.compare(surplus.mul(forecast.head_starts.denominator.to_integer())) == 0
 }
 

@@ -163,8 +163,14 @@ pub fn Game.outcomes_of(self, rule: Size) -> [Outcome] {
   if rule == @rules.size { @otherwise } else { @rules[rule].outcomes }
 }
 
+pub spec fn winnings_of(outcomes: [Outcome]) -> Int {
+  outcomes.sum(outcome => outcome.weight.value() * outcome.change)
+}
+
 // Returns the average winnings of these outcomes, times their game's `whole`.
 pub fn weighted_winnings(outcomes: [Outcome]) -> Integer {
+  claim result.value() == winnings_of(outcomes)
+
   var total = Integer.from_int(0)
   for outcome in outcomes {
     total = total.add(outcome.weight.to_integer().mul_int(outcome.change))

@@ -1,10 +1,11 @@
 // Ranks the orders that a search tried by their long-run gain.
 import parallel
 import ./circuit { Circuit, Share }
-import ./fraction { Fraction }
+import ./fraction { Fraction, at_most, at_most_is_transitive }
 import ./lessons { Lesson }
-import ./orders { Order }
-import ./remainders { Modulus }
+import ./orders { Order, is_order }
+import ./paths { tends_to }
+import ./remainders { Modulus, go_by }
 import ./search { MaxLength, Search }
 
 pub type LongRun {
@@ -14,6 +15,14 @@ pub type LongRun {
 }
 
 pub fn run(lesson: Lesson, found: Search, max_length: MaxLength, modulus: Modulus) -> LongRun {
+  proved require go_by(lesson.games, modulus)
+  proved require every trial in found.trials { is_order(trial.order, lesson.games.size) }
+  claim every order, gain in result.gains { tends_to(lesson, order, gain) }
+
+  // The leader was tried, and no order that was tried has a higher gain.
+  claim found.trials.any(trial => trial.order == result.leader)
+  claim every trial in found.trials { trails(result.gains, trial.order, result.leader) }
+
   gains = all_gains(lesson, found, max_length, modulus)
   LongRun { leader: find_leader(found, gains), gains, modulus }
 }
@@ -25,6 +34,10 @@ fn all_gains(
   max_length: MaxLength,
   modulus: Modulus,
 ) -> Map<Order, Fraction> {
+  proved require go_by(lesson.games, modulus)
+  proved require every trial in found.trials { is_order(trial.order, lesson.games.size) }
+  claim every order, gain in result { tends_to(lesson, order, gain) }
+
   firsts =
     found.trials.map(trial => copy trial.order).filter(order => orders.is_first_rotation(order))
   solved = parallel.map(firsts, order => Circuit { lesson, order, modulus }.gains())
@@ -44,10 +57,23 @@ fn gain_of(gains: Map<Order, Fraction>, order: Order) -> read Fraction {
   gains.get(order) else panic("every order that was tried has a gain")
 }
 
+// Whether both orders have a gain, and the first's is no higher.
+pub spec fn trails(gains: Map<Order, Fraction>, order: Order, other: Order) -> Bool {
+  gains.get(order) is some(gain) and gains.get(other) is some(higher) and at_most(gain, higher)
+}
+
 // A tie goes to the higher expected fortune, and then to the order that's tried first.
 fn find_leader(found: Search, gains: Map<Order, Fraction>) -> Order {
+  claim found.trials.any(trial => trial.order == result)
+  claim every trial in found.trials { trails(gains, trial.order, result) }
+
   var leader: Size = 0
   for at, trial in found.trials {
+    invariant leader < found.trials.size
+    invariant every earlier in found.trials[..at] {
+      trails(gains, earlier.order, found.trials[leader].order)
+    }
+
     gain = gain_of(gains, trial.order)
     to_beat = gain_of(gains, found.trials[leader].order)
     if not to_beat.is_at_most(gain) { continue }

@@ -70,3 +70,28 @@ pub spec fn is_average(expected: Fraction, paths: [Path]) -> Bool {
   expected.numerator.value() == paths.sum(path => path.weight * path.fortune)
     and expected.denominator.value() == total_weight(paths)
 }
+
+// Whether `gain` is what the expected gain per turn tends to. This says more: however many turns
+// are played, the expected gain is within one fixed amount of `gain` for each of them.
+pub spec fn tends_to(lesson: Lesson, order: [Size], gain: Fraction) -> Bool {
+  any slack: Count { stays_within(lesson, order, gain, slack) }
+}
+
+// An `any` or an `every` over Int would stop at 64 bits, and this has no limit.
+pub spec data Count { value: Int }
+
+pub spec fn stays_within(lesson: Lesson, order: [Size], gain: Fraction, slack: Count) -> Bool {
+  every turns: Count {
+    if turns.value >= 0 {
+      is_near(paths_after(lesson, order, turns.value), lesson.start, turns.value, gain, slack.value)
+    }
+  }
+}
+
+// Whether the paths' expected fortune is within `slack` of `start` plus `turns` times `gain`.
+pub spec fn is_near(paths: [Path], start: Int, turns: Int, gain: Fraction, slack: Int) -> Bool {
+  (whole, unit) = (total_weight(paths), gain.denominator.value())
+  expected = paths.sum(path => path.weight * path.fortune) * unit
+  forecast = (start * unit + turns * gain.numerator.value()) * whole
+  whole > 0 and (expected - forecast).abs() <= slack * whole * unit
+}

@@ -1,5 +1,5 @@
 // The long run can be worked out exactly when all that the games see of a fortune is its remainder.
-import ./games { Game }
+import ./games { Condition, Game, LastResult, fits, is_met, odds }
 
 pub const max_modulus = 60
 
@@ -9,22 +9,83 @@ pub type Refusal = compares(game: Text) | too_many_remainders
 
 // Returns the least common multiple of the games' `mod` numbers.
 pub fn modulus(games: [Game]) -> Modulus {
+  claim if succeeds { go_by(games, result) }
+  claim if fails {
+    every other in 1..=max_modulus { not go_by(games, other) }
+  }
+
   if games.first_where(game => compares_fortune(game)) is some(game) {
     fail Refusal.compares(game.name)
   }
 
-  var common: Modulus = 1
-  for condition in games.flat_map(game => game.rules).flat_map(rule => rule.conditions) {
-    :remainder(divisor, _) = condition else continue
-    common =
-      Modulus.of(common / common.gcd(divisor) * divisor) else fail Refusal.too_many_remainders
+  for common in 1..max_modulus + 1 {
+    invariant every smaller in 1..common { not go_by(games, smaller) }
+
+    if games.all(game => goes_by(game, common)) { return common }
   }
 
-  common
+  fail Refusal.too_many_remainders
 }
 
 fn compares_fortune(game: Game) -> Bool {
   game.rules.any(rule => {
     rule.conditions.any(condition => condition is :below(_) | :exactly(_) | :above(_))
   })
+}
+
+fn goes_by(game: Game, common: Modulus) -> Bool {
+  game.rules.all(rule => rule.conditions.all(condition => repeats_every(condition, common)))
+}
+
+fn repeats_every(condition: Condition, common: Modulus) -> Bool {
+  match condition {
+    :remainder(divisor, _) => common % divisor == 0
+    :last(_) => true
+    :below(_) | :exactly(_) | :above(_) => false
+  }
+}
+
+// Whether the games see no more of a fortune than its remainder by `common`.
+pub spec fn go_by(games: [Game], common: Modulus) -> Bool {
+  every game in games { goes_by(game, common) }
+}
+
+pub proof fn remainder_decides(
+  games: [Game],
+  common: Modulus,
+  game: Game,
+  fortune: Int,
+  last: LastResult,
+) {
+  require go_by(games, common), games.has(game)
+  claim odds(game, fortune, last) == odds(game, fortune.floor_mod(common), last)
+
+  prove every rule in game.rules {
+    fits(rule, fortune, last) == fits(rule, fortune.floor_mod(common), last)
+  } by {
+    prove every condition in rule.conditions {
+      is_met(condition, fortune, last) == is_met(condition, fortune.floor_mod(common), last)
+    } by {
+      remainder_meets(condition, common, fortune, last)
+    }
+  }
+}
+
+proof fn remainder_meets(condition: Condition, common: Modulus, fortune: Int, last: LastResult) {
+  require repeats_every(condition, common)
+  claim is_met(condition, fortune, last) == is_met(condition, fortune.floor_mod(common), last)
+
+  if condition is :remainder(divisor, left) {
+    multiples_leave_nothing(
+      fortune.floor_mod(common) - left,
+      fortune.floor_div(common) * (common / divisor),
+      divisor,
+    )
+  }
+}
+
+pub proof fn multiples_leave_nothing(n: Int, times: Int, divisor: Int) {
+  require divisor > 0
+  claim (n + times * divisor).floor_mod(divisor) == n.floor_mod(divisor)
+  claim ((n + times * divisor) % divisor == 0) == (n % divisor == 0)
 }
