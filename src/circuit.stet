@@ -9,10 +9,10 @@ import ./games { Game, LastResult, Outcome, State, odds, weight_of, weighted_win
 import ./lessons { Lesson }
 import ./orders { Order, is_order }
 import ./paths {
-  Count, stays_within, Path, branches, game_for, is_near, one_turn_later, paths_after, result_of,
+  Count, Path, branches, game_for, is_near, one_turn_later, paths_after, result_of, stays_within,
   tends_to, total_weight,
 }
-import ./remainders { Modulus, go_by, multiples_leave_nothing }
+import ./remainders { Modulus, go_by }
 import ./walks { Node, Values, Walk }
 
 // The state's fortune is only a remainder.

@@ -1,7 +1,7 @@
 // Ranks the orders that a search tried by their long-run gain.
 import parallel
 import ./circuit { Circuit, Share }
-import ./fraction { Fraction, at_most, at_most_is_transitive }
+import ./fraction { Fraction, at_most }
 import ./lessons { Lesson }
 import ./orders { Order, is_order }
 import ./paths { tends_to }

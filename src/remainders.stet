@@ -18,9 +18,7 @@ pub fn modulus(games: [Game]) -> Modulus {
     fail Refusal.compares(game.name)
   }
 
-  for common in 1..max_modulus + 1 {
-    invariant every smaller in 1..common { not go_by(games, smaller) }
-
+  for common in 1..=max_modulus {
     if games.all(game => goes_by(game, common)) { return common }
   }
 
@@ -62,30 +60,5 @@ pub proof fn remainder_decides(
 
   prove every rule in game.rules {
     fits(rule, fortune, last) == fits(rule, fortune.floor_mod(common), last)
-  } by {
-    prove every condition in rule.conditions {
-      is_met(condition, fortune, last) == is_met(condition, fortune.floor_mod(common), last)
-    } by {
-      remainder_meets(condition, common, fortune, last)
-    }
   }
-}
-
-proof fn remainder_meets(condition: Condition, common: Modulus, fortune: Int, last: LastResult) {
-  require repeats_every(condition, common)
-  claim is_met(condition, fortune, last) == is_met(condition, fortune.floor_mod(common), last)
-
-  if condition is :remainder(divisor, left) {
-    multiples_leave_nothing(
-      fortune.floor_mod(common) - left,
-      fortune.floor_div(common) * (common / divisor),
-      divisor,
-    )
-  }
-}
-
-pub proof fn multiples_leave_nothing(n: Int, times: Int, divisor: Int) {
-  require divisor > 0
-  claim (n + times * divisor).floor_mod(divisor) == n.floor_mod(divisor)
-  claim ((n + times * divisor) % divisor == 0) == (n % divisor == 0)
 }

@@ -65,6 +65,11 @@ spec fn Circuit.is_confirmed(self, forecast: Forecast) -> Bool {
   }
 }
 
+proof fn multiples_leave_nothing(n: Int, times: Int, divisor: Int) {
+  require divisor > 0
+  claim (n + times * divisor).floor_mod(divisor) == n.floor_mod(divisor)
+}
+
 proof fn same_value_after(
   circuit: Circuit,
   values: Values,
@@ -87,9 +92,6 @@ proof fn same_value_after(
     fortune.floor_div(modulus),
     modulus,
   )
-  prove (place + 1) % size == (place % size + 1) % size
-  prove (fortune + outcome.change).floor_mod(modulus)
-    == (fortune.floor_mod(modulus) + outcome.change).floor_mod(modulus)
 }
 
 proof fn same_values(
@@ -107,7 +109,6 @@ proof fn same_values(
   claim circuit.sum_after(values, place, fortune, outcomes)
     == circuit.sum_after(values, first, left, outcomes)
 
-  prove first % circuit.order.size == first and left.floor_mod(circuit.modulus) == left
   prove every outcome in outcomes {
     circuit.value_after(values, place, fortune, outcome)
       == circuit.value_after(values, first, left, outcome)
@@ -129,8 +130,6 @@ proof fn balances_everywhere(
 
   (first, left) = (place % circuit.order.size, fortune.floor_mod(circuit.modulus))
   game = game_for(circuit.lesson, circuit.order, place + 1)
-  prove game == game_for(circuit.lesson, circuit.order, first + 1)
-  prove circuit.balances_at(forecast, first, left)
   prove circuit.balances(forecast, first, left, last)
   remainders.remainder_decides(circuit.lesson.games, circuit.modulus, game, fortune, last)
   same_values(circuit, forecast.gains, place, fortune, last, odds(game, fortune, last))
@@ -276,13 +275,6 @@ proof fn plays_the_same_game(circuit: Circuit, order: [Size], place: Int, played
   require circuit.is_playable(), circuit.follows(order, place), played >= 0
   claim is_order(order, circuit.lesson.games.size)
   claim order[played % order.size] == circuit.order[(place + played) % circuit.order.size]
-
-  size = circuit.order.size
-  multiples_leave_nothing(
-    place + played % order.size,
-    played / order.size * (order.size / size),
-    size,
-  )
 }
 
 proof fn turns_keep_worth(
@@ -344,12 +336,6 @@ proof fn worth_ends_near_fortune(circuit: Circuit, forecast: Forecast, place: In
     prove circuit.worth(forecast, place, 0, path.fortune, path.last)
       == unit * path.fortune + head_start
     prove (path.weight * head_start).abs() <= reach(forecast.head_starts) * path.weight
-    before = paths[..paths.size - 1]
-    prove total_weight(paths) == total_weight(before) + path.weight
-    prove circuit.total_worth(forecast, place, 0, paths)
-      == circuit.total_worth(forecast, place, 0, before)
-        + unit * (path.weight * path.fortune)
-        + path.weight * head_start
   }
 }
 
@@ -385,9 +371,6 @@ proof fn gap_is_small(gap: Int, first: Int, bound: Int, whole: Int, scale: Int, 
   require whole > 0, scale > 0, unit > 0, first.abs() <= bound
   require (scale * gap - whole * first).abs() <= bound * whole
   claim gap.abs() <= 2 * bound * whole * unit
-
-  prove (whole * first).abs() <= bound * whole
-  prove gap.abs() <= (scale * gap).abs()
 }
 
 proof fn gain_is_the_limit(
@@ -411,6 +394,4 @@ proof fn gain_is_the_limit(
   } by {
     stays_near(circuit, forecast, order, place, gain, turns.value)
   }
-
-  prove stays_within(lesson, order, gain, slack)
 }
