@@ -106,7 +106,7 @@ fn dot(gains_by_turn: [F64], shape: Html, axis: Axis, plan: Staging) -> Html {
 fn badge(lesson: Lesson, order: Order, best: Order) -> Html {
   color = palette.of(order, best)
   if color == :gold {
-    return "<circle r='9' fill='none' stroke='{color.main}' stroke-width='2.2'/>"
+    return "<circle r='8' fill='none' stroke='{color.main}' stroke-width='2'/>"
   }
 
   disc: Html = "<circle r='7' fill='{color.main}'/>"
