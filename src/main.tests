@@ -481,3 +481,14 @@ test "the leader gets a tank only if it has none, and is marked either way" with
     expect picture.contains(">In the long run the leader {verdict}")
   })
 }
+
+test "--long-run's refusal comes before a search's, and only with that option" with scenarios {
+  with_tool(() => {
+    scenarios.write_file(
+      "games",
+      "game A\nif fortune > 0: stay\notherwise: win 1\ngame B\nalways: stay",
+    )
+    expect run_command("games --length 20 --long-run").stderr.contains("game A compares")
+    expect run_command("games --length 2").exit_code == 0
+  })
+}

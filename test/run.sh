@@ -34,3 +34,19 @@ fi
 "$PROGRAM" games --out saved.svg > out
 "$PROGRAM" games --out /dev/stdout > printed.svg 2> errors
 cmp saved.svg printed.svg
+
+# The long run for the longest search, and for every remainder and last result that's allowed.
+"$PROGRAM" --turns 2 --length 18 --long-run | grep -qF 'the leader is ABABB, which wins'
+cat > sixty <<'END'
+game A
+  if fortune mod 4 = 0 and just lost: win 2 at 2/5, stay at 1/5, else lose 1
+  if fortune mod 15 = 7: lose 2
+  if just won: win 1 at 49.5%, stay at 1%, else lose 1
+  otherwise: win 1 at 1/2, else lose 1
+game B
+  if fortune mod 60 = 0: win 1 at 9.5%, else lose 1
+  if just won: win 1 at 74.5%, stay at 3%, else lose 2
+  if just lost: win 2 at 33.3%, stay at 10%, else lose 1
+  otherwise: win 1 at 74.5%, else lose 1
+END
+"$PROGRAM" sixty --long-run | grep -qF 'Leaders of 62 orders'
