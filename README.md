@@ -8,6 +8,7 @@ turn, for that order and for each game alone. A rubber duck hops on top as one s
     tmp/main                                     # Parrondo's games, saved as chance.svg
     tmp/main examples/streaks.games --out streaks.svg --turns 30 --length 6 --seed 7
     tmp/main --turns 3 --exact                   # also prints every fraction of every turn
+    tmp/main --turns 4 --long-run                # also says what wins in the end
 
 Open the SVG in a browser. A viewer that can't animate shows the last turn. By default there are 40
 turns, and orders of up to 5 games, so the first run ends with:
@@ -37,13 +38,48 @@ standard error.
 - An outcome is `win N`, `lose N` or `stay`. A rule's chances have to add up to exactly one. `else`
   takes what's left, and a rule with one outcome needs no chance.
 
-The command exits with 1 for a mistake in the games, 2 for a bad option or a file that can't be
-read, and 3 if it can't write its output.
+The command exits with 1 for a mistake in the games, 2 for a bad option, a file that can't be read
+or games that `--long-run` refuses, and 3 if it can't write its output.
 
 Exact fractions grow with every turn. Parrondo's games take well under a second by default, about
 10 s with `--length 14`, and about 20 s with `--turns 1000 --length 3`, whose picture is 16 MB.
 Many different prizes cost far more, since every possible fortune is kept. A lottery with six
 outcomes takes about 10 s for 20 turns, but many minutes and 4 GB for the default 40.
+
+## The long run
+"Best" and "wins" speak of the last turn. With `--length 2`, repeating AB wins after 40 turns, yet
+it loses 0.0067 a turn in the end. `--long-run` adds that to the report and the picture.
+
+- An order's **long-run gain** is the limit of its expected gain from the start, divided by the
+  number of turns. Games may cycle, or luck may trap the player in one of several ruts, and then
+  each counts by its chance.
+- The **leader** is the order with the highest long-run gain. The report lists the first five, and
+  then the best order. It leaves out a rotation, such as BBA of ABB, that has the same gain as a
+  higher one.
+- A rule's **share** is the part of the turns that use it in the long run. B2 is B's second rule.
+
+Gains and shares are exact, and `--exact` prints them as fractions, along with the leader's turns.
+In the picture, the leader gets a tank and a curve, and every tank shows its long-run gain.
+
+The games may see only the last result and the fortune's remainder. So `--long-run` refuses a file
+that compares the fortune by `<`, `<=`, `=`, `>=` or `>`, or whose `mod` numbers have a least common
+multiple over 60.
+
+The time that it adds doesn't depend on `--turns`. These are for two games, on four cores:
+
+| Games | `--length` | Time added |
+|-|-|-|
+| Parrondo's | 5 | under 0.1 s |
+| Parrondo's | 18, the most allowed | 4 s, and 600 MB in all |
+| Parrondo's with `mod 60` | 5 | 0.1 s |
+| Parrondo's with `mod 60` | 14 | a minute |
+| `mod 60`, `just won` and `just lost`, with stakes of 1 or 2 | 5 | 1 s |
+| The same | 8 | 20 s |
+| The same, with 121 rules in each game | 5 | 15 s |
+| `mod 60`, `just won` and `just lost`, with five outcomes a rule and stakes up to 29 | 5 | 30 s |
+
+At `mod 60`, each step in `--length` takes two to four times as long, so the longest searches would
+take hours or days. They aren't refused. Chances with many digits take longer too.
 
 ## What's proved
 The claims measure the program against two definitions that it never runs. src/notation.stet says
@@ -60,6 +96,8 @@ what a file of games means, and src/paths.stet lists every way that an order's t
   one. An order counts as winning just if it ends above the start, and as losing if below.
 - The sample player sets out from the start, only makes moves to which the turn's game gives a
   chance above zero, and is never anywhere that the distribution calls impossible.
+- No order that's tried has a higher long-run gain than the leader, which is one of them. The next
+  section says how those gains are known to be right.
 
 The proofs cover runs that finish, and don't rule out a crash or running out of memory. They begin
 at the file's text and end at exact fractions, before those become text or the picture's floats.
@@ -69,17 +107,25 @@ at the file's text and end at exact fractions, before those become text or the p
 - Reducing a fraction, and giving a game's chances one denominator, rely on the library's greatest
   common divisor, which isn't proved. Each of those divisions is checked to leave no remainder, so a
   fault there would stop the program, and wouldn't change a probability.
+- Every long-run gain is checked against the games, for one turn from each remainder, last result
+  and place in the order. It's proved that a gain that passes is exactly the limit: however many
+  turns are played, the expected gain stays within a fixed amount of that gain for each turn. One
+  that failed would stop the program. That none fails is only tested.
+- That an order's shares add up to one, and weight its rules' average winnings to its long-run gain,
+  is checked whenever they're printed.
 
 ## What's only tested
 - That a valid file is accepted, which mistakes are refused, the options, and reading and saving.
 - Ties between orders of one length, and the choice of verdict.
 - That the ranking runs from best to worst, and begins with the order that's called best.
+- That each share is the limit for its own rule, the list of leaders and its ties, and which files
+  `--long-run` refuses. test/long_run.py works out the gains and shares by another method.
 - That a seed always gives the same player, and that outcomes come up as often as they should.
 - Writing the numbers out, and all of the picture. test/reference.py, which needs Python 3.10 or
-  later, runs the built program on about ninety lessons and compares it with a model that uses
-  Python's fractions. It checks everything that's printed. It then plays the SVG, and after every
-  turn measures the water, the jets, the duck, the wedge and the chart against the picture's own
-  axes. Some of the lessons have several fortunes to a column.
+  later, runs the built program on about two hundred lessons, half of them with `--long-run`, and
+  compares it with a model that uses Python's fractions. It checks everything that's printed. It
+  then plays the SVG, and after every turn measures the water, the jets, the duck, the wedge and the
+  chart against the picture's own axes. Some of the lessons have several fortunes to a column.
 - That the animation runs in a browser, with no words written over others. test/browser.py needs
   `chromium` on the PATH, and no other browser is tried.
 
