@@ -1,20 +1,26 @@
 # Notes
 
 ## Open questions
-None.
+- What should `--duck` do with a letter that one tank's rule gives no chance, such as `S` in
+  Parrondo's games? Every duck has to follow the letters, but none may make a move that has zero
+  probability (rule 4). For now the whole run is refused as a bad option, even if the other tanks'
+  ducks could follow.
 
 ## Rules that must always hold
 1. After every turn, the probabilities are exact fractions that add up to one.
 2. The chance of a fortune is what the teacher's games say that it is: nothing flows anywhere else.
 3. Every repeating order up to the chosen length is tried, and none of them has a higher expected
    fortune after the last turn than the one that's called best.
-4. The sample player never makes a move that has zero probability, and a seed always gives the same
-   player.
+4. The sample player never makes a move that has zero probability, even if `--duck` asks for one.
+   The same seed and letters always give the same player.
 5. A game whose chances don't add up to one is refused, and never quietly mended.
 6. The picture shows the numbers that were computed.
 7. The long-run gain is exactly what the turn-by-turn expected gain per turn tends to. An order's
    shares add up to exactly one, and weight its rules' average winnings to exactly that gain.
 8. No order that's tried has a higher long-run gain than the leader.
+9. The letters of `--duck` move only the duck. Every probability, expected fortune, ranking and
+   long-run gain is the same as without them.
+10. After every turn, the duck in the picture has the fortune that `--exact` marks as the player's.
 
 ## Other rules
 - An order wins if its expected fortune ends above the start, and loses if it ends below.
@@ -31,7 +37,11 @@ None.
 - Amounts are within a billion of zero, and there are at most a billion turns, so that a fortune
   can't overflow.
 - A number in a chance has at most 5,000 digits.
-- Each tank's player starts from the same seed.
+- Each tank's player starts from the same seed. A turn that `--duck` gives uses up none of its luck.
+- A prize or a loss whose chance is zero doesn't count when `--duck` takes the smallest.
+- An empty `--duck`, an unknown letter and too many letters are refused in that sequence, before the
+  games are read. A letter with no chance is refused after the search, since only orders with a tank
+  count. The message names the first such tank, and its first such turn.
 - The tanks share their columns, but each has its own vertical scale. If over 96 columns would be
   needed, each holds several fortunes. Jets that are too thin to see aren't drawn.
 - Colors repeat after five games, so a game's curve in the chart also carries its letter.
