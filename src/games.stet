@@ -16,10 +16,11 @@ pub type LastResult = won | lost | neither
 pub data State { fortune: Int, last: LastResult }
 
 pub fn State.after(self, change: Amount) -> State {
-  State {
-    fortune: @fortune + change,
-    last: if change > 0 { :won } else if change < 0 { :lost } else { :neither },
-  }
+  State { fortune: @fortune + change, last: last_result(change) }
+}
+
+pub fn last_result(change: Amount) -> LastResult {
+  if change > 0 { :won } else if change < 0 { :lost } else { :neither }
 }
 
 pub type Condition =

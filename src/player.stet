@@ -1,8 +1,8 @@
-// One sample player, whose luck comes from a seed.
+// One sample player, whose luck comes from a seed, unless a turn's result is given.
 import big { Nat }
 import random
 import ./distribution { leads }
-import ./games { Game, Outcome, State, odds, weight_of }
+import ./games { Amount, Game, LastResult, Outcome, State, odds, weight_of }
 
 pub type Player { pub readonly state: State, luck: random.Rng }
 
@@ -23,6 +23,27 @@ pub fn Player.play(edit self, game: Game) {
   outcomes = game.outcomes(@state)
   ticket = draw_below(edit @luck, game.whole)
   @state = @state.after(outcomes[holder_of(ticket, outcomes)].change)
+}
+
+pub fn Player.can_follow(self, game: Game, given: LastResult) -> Bool {
+  smallest_change(game.outcomes(@state), given) is not none
+}
+
+// Plays a turn whose result is given. It uses up no luck.
+pub fn Player.follow(edit self, game: Game, given: LastResult) {
+  require @can_follow(game, given)
+
+  change = smallest_change(game.outcomes(@state), given) else panic("it can be followed")
+  @state = @state.after(change)
+}
+
+// Returns none if the result can't happen. An outcome with no chance isn't a prize or a loss.
+fn smallest_change(outcomes: [Outcome], given: LastResult) -> Amount? {
+  fitting = outcomes.filter(outcome => {
+    not outcome.weight.is_zero() and games.last_result(outcome.change) == given
+  })
+
+  fitting.min_by(outcome => outcome.change.abs())?.change
 }
 
 // Each outcome holds as many tickets as its weight. Returns the position of the one with `ticket`.

@@ -45,3 +45,29 @@ test "outcomes come up as often as their chances say" {
   expect (seen.count(change => change == 1) - 2000).abs() < 160
   expect (seen.count(change => change == 0) - 3000).abs() < 160
 }
+
+// Returns none if the player can't have that result.
+fn given_change(outcomes: Str, given: LastResult) -> Int? {
+  game = lessons.parse("game A\nalways: {outcomes}").games[0]
+  var player = Player.new(0, 1)
+  if not player.can_follow(game, given) { return none }
+  player.follow(game, given)
+  player.state.fortune
+}
+
+test "a given result takes the smallest prize or loss, however unlikely" {
+  outcomes =
+    "win 5 at 1/4, win 2 at 1/1000, lose 6 at 1/4, lose 3 at 1/1000, stay at 1%, else win 7"
+  expect LastResult.all.map(given => given_change(outcomes, given)) == [2, -3, 0]
+}
+
+test "an amount with no chance isn't the smallest" {
+  outcomes = "win 1 at 0, win 4 at 1/2, lose 5 at 1/2, else lose 1"
+  expect given_change(outcomes, :won) == 4 and given_change(outcomes, :lost) == -5
+}
+
+test "a result can't be given if the rule leaves it out, or gives it no chance" {
+  expect given_change(each("win 1 at 1/2, else lose 1", "win 1 at 1, else stay"), :neither) is none
+  expect given_change(each("lose 1", "win 1 at 0, else stay"), :won) is none
+  expect given_change(each("stay", "lose 1 at 0%, else win 1"), :lost) is none
+}
