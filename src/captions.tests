@@ -1,5 +1,7 @@
+import ./tosses { Tosses }
+
 fn climb(turns: Int) -> Film {
-  film.record(lessons.parse("game A\nalways: win 2"), [0], turns, 1)
+  film.record(lessons.parse("game A\nalways: win 2"), [0], turns, Tosses { seed: 1 })
 }
 
 expect shortened("a coin") == "a coin"

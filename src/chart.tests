@@ -1,3 +1,5 @@
+import ./tosses { Tosses }
+
 fn labels(gains_seen: [F64]) -> Text {
   axis = Axis.covering(gains_seen)
   List
@@ -19,13 +21,16 @@ test "every gain is inside the plot" (a: Int, b: Int, divisor: u32) {
 
 test "a curve shows the gain since the start" {
   lesson = lessons.parse("start 50\ngame A\nalways: lose 1")
-  films = [film.record(lesson, [0], 2, 1)]
+  films = [film.record(lesson, [0], 2, Tosses { seed: 1 })]
   expect draw(lesson, films, [0], staging.plan(films)).text().contains("d='M0 0L148 155L296 310'")
 }
 
 test "the first and sixth games don't look alike" {
   lesson = lessons.parse("ABCDEF".char_list().map(name => "game {name}\nalways: stay\n").join(""))
-  (first, sixth) = (film.record(lesson, [0], 2, 1), film.record(lesson, [5], 2, 1))
+  (first, sixth) = (
+    film.record(lesson, [0], 2, Tosses { seed: 1 }),
+    film.record(lesson, [5], 2, Tosses { seed: 1 }),
+  )
   plan = staging.plan([first, sixth])
   is_alike = draw(lesson, [first], [0], plan).text() == draw(lesson, [sixth], [0], plan).text()
   expect not is_alike
@@ -34,7 +39,7 @@ test "the first and sixth games don't look alike" {
 test "a leader doesn't hide a best order whose curve is the same" {
   lesson = lessons.parse("game A\nalways: win 1\ngame B\nalways: lose 1")
   orders: List<Order> = [[0, 1], [0, 1, 0]]
-  films = orders.map(order => film.record(lesson, order, 2, 1))
+  films = orders.map(order => film.record(lesson, order, 2, Tosses { seed: 1 }))
   drawn = draw(lesson, films, [0, 1], staging.plan(films)).text()
   expect drawn.count("stroke-dasharray") == 1 and drawn.count("fill='none'") == 1
 }

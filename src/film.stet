@@ -6,6 +6,7 @@ import ./orders { Order }
 import ./paths { game_for, is_average, paths_after, result_of }
 import ./player { is_possible_move }
 import ./session { Session }
+import ./tosses { Tosses }
 
 pub data Level { fortune: Int, chance: F64 }
 pub data Flow { from: Int, to: Int, chance: F64 }
@@ -16,7 +17,7 @@ pub data Frame { levels: List<Level>, flows: List<Flow>, expected: Fraction, pla
 // Frame 0 is the start, and frame n follows turn n.
 pub data Film { order: Order, frames: List<Frame> }
 
-pub fn record(lesson: Lesson, order: Order, turns: Turns, seed: Int) -> Film {
+pub fn record(lesson: Lesson, order: Order, turns: Turns, tosses: Tosses) -> Film {
   require order.size > 0, order.all(game => game < lesson.games.size)
   claim result.order == order and result.frames.size == turns + 1
   claim every turn, frame in result.frames {
@@ -33,7 +34,7 @@ pub fn record(lesson: Lesson, order: Order, turns: Turns, seed: Int) -> Film {
     )
   }
 
-  var session = Session.new(lesson, order, seed)
+  var session = Session.new(lesson, order, tosses)
   var frames: List<Frame> = [snapshot(session, [])]
   for played in 0..turns {
     invariant session.lesson == lesson and session.order == order and session.turns_played == played

@@ -9,6 +9,7 @@ import ./picture
 import ./remainders { Modulus }
 import ./report
 import ./search { MaxLength, Search }
+import ./tosses { Tosses }
 
 const parrondo: Str = embed "../examples/parrondo.games"
 
@@ -55,6 +56,7 @@ fn long_run_modulus(lesson: Lesson) -> Modulus {
 }
 
 fn run(options: Options) {
+  duck = Tosses { seed: options.seed }
   lesson = read_lesson(options.file)
   modulus: Modulus? = if options.long_run { long_run_modulus(lesson) } else { none }
   if not search.is_short(lesson, options.length) {
@@ -68,14 +70,10 @@ fn run(options: Options) {
 
   // This is asked first, since a save replaces the file that standard output may have open.
   shares_stdout = is_stdout(out) catch e { fail Failure { exit_code: 3, message: "{e}" } }
-  save_picture(
-    picture.draw(lesson, found, long_run, options.turns, options.seed),
-    out,
-    options.file,
-  )
+  save_picture(picture.draw(lesson, found, long_run, options.turns, duck), out, options.file)
   with_report_stream(
     shares_stdout,
-    print => print_report(lesson, found, long_run, options, print),
+    print => print_report(lesson, found, long_run, duck, options, print),
   ) catch e {
     fail Failure { exit_code: 3, message: "the output is incomplete: {e}" }
   }
@@ -116,12 +114,13 @@ fn print_report(
   lesson: Lesson,
   found: Search,
   long_run: LongRun?,
+  duck: Tosses,
   options: Options,
   print: fn([u8]) fails io.Error,
 ) {
   if options.exact {
     for order in leaders.compared(found, long_run) {
-      report.print_turns(lesson, order, options.turns, options.seed, print)
+      report.print_turns(lesson, order, options.turns, duck, print)
     }
   }
 

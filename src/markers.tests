@@ -1,9 +1,11 @@
 import ./film
 import ./lessons
 import ./staging
+import ./tosses { Tosses }
 
 fn tank_of(outcomes: Str, turns: Int, seed: Int) -> Tank {
-  shown = film.record(lessons.parse("start 10\ngame A\nalways: {outcomes}"), [0], turns, seed)
+  shown =
+    film.record(lessons.parse("start 10\ngame A\nalways: {outcomes}"), [0], turns, Tosses { seed })
   Tank.new(shown, staging.plan([shown]), 100.0)
 }
 

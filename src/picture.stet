@@ -15,6 +15,7 @@ import ./report
 import ./search { Search }
 import ./staging { Grid, Staging }
 import ./tank { Tank }
+import ./tosses { Tosses }
 
 const style: Html = embed "style.html"
 
@@ -36,8 +37,14 @@ const below_tank = 34
 // The long run adds a line of words to the header, and to each card.
 const line_height = 22
 
-pub fn draw(lesson: Lesson, found: Search, long_run: LongRun?, turns: Turns, seed: Int) -> Text {
-  films = leaders.compared(found, long_run).map(order => film.record(lesson, order, turns, seed))
+pub fn draw(
+  lesson: Lesson,
+  found: Search,
+  long_run: LongRun?,
+  turns: Turns,
+  tosses: Tosses,
+) -> Text {
+  films = leaders.compared(found, long_run).map(order => film.record(lesson, order, turns, tosses))
   plan = staging.plan(films)
   added_height = if long_run is none { 0 } else { line_height }
   header_height = plain_header_height + added_height
@@ -71,7 +78,7 @@ pub fn draw(lesson: Lesson, found: Search, long_run: LongRun?, turns: Turns, see
     <g transform="translate({picture_width - margin - 4} 44)">{captions.turn_counter(plan)}</g>
     {cards}
     <g transform="translate({margin + card_width + gap} {header_height})">{side}</g>
-    <g transform="translate({margin + 4} {height - footer_height + 14})">{legend(plan.grid, seed)}</g>
+    <g transform="translate({margin + 4} {height - footer_height + 14})">{legend(plan.grid, tosses.seed)}</g>
     </svg>
 
     """

@@ -23,7 +23,7 @@ test "any stakes can be drawn" (
     """)
   found = search.run(lesson, turns, 2)
   long_run: LongRun? = if has_long_run { leaders.run(lesson, found, 2, 1) } else { none }
-  svg = draw(lesson, found, long_run, turns, seed)
+  svg = draw(lesson, found, long_run, turns, Tosses { seed })
   expect svg.ends_with("</svg>\n")
   expect not svg.contains("NaN") and not svg.contains("inf;") and not svg.contains("\"inf\"")
 }

@@ -8,6 +8,7 @@ import ./lessons { Lesson }
 import ./orders { Order }
 import ./search { MaxLength, Search, Trial }
 import ./session { Session }
+import ./tosses { Tosses }
 
 const orders_listed = 5
 
@@ -142,11 +143,11 @@ pub fn print_turns(
   lesson: Lesson,
   order: Order,
   turns: Turns,
-  seed: Int,
+  tosses: Tosses,
   print: fn([u8]) fails io.Error,
 ) {
   name = orders.name(lesson.games, order)
-  var session = Session.new(lesson, order, seed)
+  var session = Session.new(lesson, order, tosses)
   for _ in 0..turns {
     game = session.next_game().name
     session.play()

@@ -2,12 +2,13 @@
 // printed or drawn of a turn comes from here.
 import ./distribution { Distribution, inflow, weight_at }
 import ./fraction { Fraction }
-import ./games { Game, State, max_turns }
+import ./games { Game, LastResult, State, max_turns }
 import ./lessons { Lesson }
 import ./merging { merges }
 import ./orders { Order, is_order }
 import ./paths { game_for, is_average, is_table, paths_after }
 import ./player { Player, is_possible_move }
+import ./tosses { Tosses }
 
 pub type Session {
   pub readonly lesson: Lesson,
@@ -15,19 +16,21 @@ pub type Session {
   pub readonly turns_played: Size,
   pub readonly distribution: Distribution,
   pub readonly player: Player,
+  pub readonly given: List<LastResult>,
 }
   claim is_order(@order, @lesson.games.size)
   claim merges(@distribution, paths_after(@lesson, @order, @turns_played))
   // The player is never anywhere that the distribution calls impossible.
   claim weight_at(@distribution.weights, @player.state) > 0
 
-pub fn Session.new(take lesson: Lesson, take order: Order, seed: Int) -> Session {
+pub fn Session.new(take lesson: Lesson, take order: Order, tosses: Tosses) -> Session {
   require order.size > 0, order.all(game => game < lesson.games.size)
   claim result.lesson == lesson and result.order == order and result.turns_played == 0
   claim result.player.state.fortune == lesson.start and result.player.state.last == :neither
 
   distribution = Distribution.certain(lesson.start)
-  Session { player: Player.new(lesson.start, seed), lesson, order, turns_played: 0, distribution }
+  player = Player.new(lesson.start, tosses.seed)
+  Session { lesson, order, turns_played: 0, distribution, player, given: tosses.given }
 }
 
 pub fn Session.next_game(self) -> read Game {
@@ -45,7 +48,11 @@ pub fn Session.play(edit self) {
   proof merging.flows_like_paths(@distribution, paths_after(@lesson, @order, @turns_played), game)
   spec (before, from) = (@distribution, @player.state)
   @distribution = @distribution.after(game)
-  @player.play(game)
+  match @given.get(@turns_played) {
+    some(given) => @player.follow(game, given)
+    none => @player.play(game)
+  }
+
   proof possible_moves_receive_flow(before, game, from, @player.state)
   @turns_played += 1
 }

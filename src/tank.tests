@@ -1,7 +1,8 @@
 import ./lessons
+import ./tosses { Tosses }
 
 fn tank_of(outcomes: Str, turns: Int) -> Tank {
-  shown = film.record(lessons.parse("game A\nalways: {outcomes}"), [0], turns, 1)
+  shown = film.record(lessons.parse("game A\nalways: {outcomes}"), [0], turns, Tosses { seed: 1 })
   Tank.new(shown, staging.plan([shown]), 100.0)
 }
 
