@@ -1,4 +1,58 @@
 // What moves the duck: the results that the class tossed for the first turns, and then a seed.
-import ./games { LastResult }
+import ./games { LastResult, Turns }
+import ./lessons { Lesson }
+import ./orders { Order }
+import ./player { Player }
 
 pub data Tosses { given: List<LastResult> = [], seed: Int }
+
+// Why some results can't be used.
+pub data Unusable { reason: Text }
+
+// Reads letters such as "WWLSW".
+pub fn parse(letters: Str, turns: Turns) -> List<LastResult> {
+  if letters.is_empty() {
+    fail Unusable { reason: "it has no letters: give W, L or S for each turn" }
+  }
+
+  var given = List<LastResult>()
+  for at, letter in letters.bytes {
+    given.push(match letter {
+      'W' => :won
+      'L' => :lost
+      'S' => :neither
+      else => {
+        (unknown, _) = letters.bytes.decode_char(at) else panic("the letters before it are ASCII")
+        fail Unusable { reason: "letter {at + 1} is `{unknown}`, and not a capital W, L or S" }
+      }
+    })
+  }
+
+  if given.size > turns {
+    played = turns.with_noun("turn", "turns")
+    fail Unusable { reason: "it has {given.size.with_commas()} letters, for only {played}" }
+  }
+
+  given
+}
+
+table verb(given: LastResult) -> Str {
+  :won     => "win"
+  :lost    => "lose"
+  :neither => "stay"
+}
+
+// Fails if this order's duck would have to make a move that has no chance.
+pub fn Tosses.check(self, lesson: Lesson, order: Order) {
+  var duck = Player.new(lesson.start, @seed)
+  for played, given in @given {
+    game = orders.next_game(lesson.games, order, played)
+    if not duck.can_follow(game, given) {
+      move = "{verb(given)} on turn {played + 1} of order {orders.name(lesson.games, order)}"
+      cause = "game {game.name} gives that no chance at fortune {duck.state.fortune}"
+      fail Unusable { reason: "the duck would have to {move}, and {cause}" }
+    }
+
+    duck.follow(game, given)
+  }
+}
