@@ -9,7 +9,7 @@ import ./picture
 import ./remainders { Modulus }
 import ./report
 import ./search { MaxLength, Search }
-import ./tosses { Tosses }
+import ./tosses { Tosses, Unusable }
 
 const parrondo: Str = embed "../examples/parrondo.games"
 
@@ -21,6 +21,7 @@ data Options {
   turns: Turns = 40,      // how many turns to play
   length: MaxLength = 5,  // try every order of up to N games
   seed: Int = 1,          // chooses the sample player's luck
+  duck: Text?,            // the duck's first turns, such as WWLSW: W wins, L loses, S stays
   exact: Bool,            // also print every fortune's exact probability after each turn
   long_run: Bool,         // also rank the orders by their gain per turn in the long run
 }
@@ -30,7 +31,8 @@ Options is cli.Cli {
   out as "-o --out",
   turns as "-t --turns",
   length as "-l --length",
-  seed as "-s --seed"
+  seed as "-s --seed",
+  duck as "--duck RESULTS"
 }
 
 type Failure { exit_code: u8, message: Text }
@@ -55,8 +57,18 @@ fn long_run_modulus(lesson: Lesson) -> Modulus {
   }
 }
 
+fn read_tosses(options: Options) -> Tosses {
+  letters = options.duck else return Tosses { seed: options.seed }
+  given = tosses.parse(letters, options.turns) catch e { fail bad_duck(e) }
+  Tosses { given, seed: options.seed }
+}
+
+fn bad_duck(unusable: Unusable) -> Failure {
+  Failure { exit_code: 2, message: "--duck can't be used, since {unusable.reason}" }
+}
+
 fn run(options: Options) {
-  duck = Tosses { seed: options.seed }
+  duck = read_tosses(options)
   lesson = read_lesson(options.file)
   modulus: Modulus? = if options.long_run { long_run_modulus(lesson) } else { none }
   if not search.is_short(lesson, options.length) {
@@ -66,6 +78,10 @@ fn run(options: Options) {
 
   found = search.run(lesson, options.turns, options.length)
   long_run = modulus.map(common => leaders.run(lesson, found, options.length, common))
+  for order in leaders.compared(found, long_run) {
+    duck.check(lesson, order) catch e { fail bad_duck(e) }
+  }
+
   out: Path = if options.out is some(named) { named.path() } else { "chance.svg" }
 
   // This is asked first, since a save replaces the file that standard output may have open.
