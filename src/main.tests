@@ -839,3 +839,18 @@ test "a letter needs a chance in each order that has a tank, and in no other" wi
     expect saved("chance.svg") == picture
   })
 }
+
+test "the footnote counts the given turns, and names the seed only if it was used" with scenarios {
+  (options, luck) = each(
+    ("-t 3", "seed 7"),
+    ("-t 3 --duck W", "1 turn given and the rest from seed 7"),
+    ("-t 3 --duck WL", "2 turns given and the rest from seed 7"),
+    ("-t 3 --duck WLL", "3 turns given"),
+    ("-t 1 --duck L", "1 turn given"),
+  )
+  with_tool(() => {
+    expect run_command("--seed 7 {options}").exit_code == 0
+    expect saved("chance.svg").contains("the duck is one player, with {luck}.<")
+    expect saved("chance.svg").contains("seed") == luck.contains("seed")
+  })
+}

@@ -78,19 +78,25 @@ pub fn draw(
     <g transform="translate({picture_width - margin - 4} 44)">{captions.turn_counter(plan)}</g>
     {cards}
     <g transform="translate({margin + card_width + gap} {header_height})">{side}</g>
-    <g transform="translate({margin + 4} {height - footer_height + 14})">{legend(plan.grid, tosses.seed)}</g>
+    <g transform="translate({margin + 4} {height - footer_height + 14})">{legend(plan.grid, tosses, turns)}</g>
     </svg>
 
     """
   svg.xml()
 }
 
-fn legend(grid: Grid, seed: Int) -> Html {
+fn legend(grid: Grid, tosses: Tosses, turns: Turns) -> Html {
   fortunes = (grid.stride / grid.step).with_noun("fortune", "fortunes")
   """
     <text class="tick">Each column holds {fortunes}, and its water is the chance of being there. Tails under 0.1% may be out of view.</text>
-    <text class="tick" y="18">The dashed line is the start, the wedge is the expected fortune, and the duck is one player, with seed {seed}.</text>
+    <text class="tick" y="18">The dashed line is the start, the wedge is the expected fortune, and the duck is one player, with {source_of_luck(tosses, turns)}.</text>
     """
+}
+
+fn source_of_luck(tosses: Tosses, turns: Turns) -> Text {
+  if tosses.given.is_empty() { return "seed {tosses.seed}" }
+  given = "{tosses.given.size.with_noun("turn", "turns")} given"
+  if tosses.given.size == turns { given } else { "{given} and the rest from seed {tosses.seed}" }
 }
 
 fn card(
