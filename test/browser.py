@@ -94,3 +94,8 @@ game M
 """
 seen = check(OVERTAKEN, 14, 15, "--long-run")
 assert f"In the long run the leader is {'W' * 14}M, which wins. It overtakes W, which wins." in seen
+
+# The longest footnote, with a duck that's far from the water.
+JACKPOT = "game W\nalways: win 1000000000 at 1/1000000, else lose 1"
+seen = check(JACKPOT, 14, 1, f"--duck={'W' * 13}", f"--seed={-2**63}")
+assert any(words.endswith(f"13 turns given and the rest from seed {-2**63}.") for words in seen)

@@ -64,6 +64,19 @@ def game_name(order, turn):
     return order[(turn - 1) % len(order)]
 
 
+# The duck's fortunes from the start, as far as it can follow the letters.
+def duck_path(lesson, order, letters):
+    path, change = [lesson.start], 0
+    for turn, letter in enumerate(letters, 1):
+        possible = possible_outcomes(lesson.games[game_name(order, turn)], path[-1], change)
+        changes = [o.change for o in possible if move(o.change)[0].upper() == letter]
+        if not changes:
+            break
+        change = min(changes, key=abs)
+        path.append(path[-1] + change)
+    return path
+
+
 # Turn 0 is the start.
 def history(lesson, order):
     states = {(lesson.start, 0): Fraction(1)}

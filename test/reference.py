@@ -21,7 +21,7 @@ def run(lesson, *options):
             file.write(model.text_of(lesson))
         command += ["games", f"--turns={lesson.turns}", f"--length={lesson.length}"]
         command += [f"--seed={lesson.seed}"]
-    return subprocess.check_output(command, text=True)
+    return subprocess.check_output(command, text=True, stderr=subprocess.PIPE)
 
 
 # Returns the player's fortune after each turn. Fractions are compared as text, so in lowest terms.
@@ -256,17 +256,34 @@ def check_long_run_picture(picture, search, long_run):
                              "Best order" if order == search.best else "Leader")
 
 
-def check(lesson, *options):
+def check_footnote(picture, lesson, letters):
+    given, seed = f"{model.counted(len(letters), 'turn')} given", f"seed {lesson.seed}"
+    luck = given if len(letters) == lesson.turns else f"{given} and the rest from {seed}"
+    footnote = viewer.text_starting(picture, "The dashed line")
+    assert footnote.endswith(f"one player, with {luck if letters else seed}.")
+
+
+def solve(lesson, options):
     search = model.Search(lesson)
     long_run = LongRun(lesson, search) if "--long-run" in options else None
     if long_run:
         search.shown[long_run.leader] = model.history(lesson, long_run.leader)
+    return search, long_run
 
-    paragraphs = iter(run(lesson, *options).split("\n\n"))
+
+# Only the players are compared with anything that depends on the letters.
+def check(lesson, *options, letters=""):
+    search, long_run = solve(lesson, options)
+    duck = [f"--duck={letters}"] if letters else []
+    paragraphs = iter(run(lesson, *options, *duck).split("\n\n"))
     players = {o: check_turns(paragraphs, lesson, o, turns) for o, turns in search.shown.items()}
+    for order, player in players.items():
+        assert player[:len(letters) + 1] == model.duck_path(lesson, order, letters), letters
+
     check_summary(paragraphs, lesson, search)
     picture = viewer.load("chance.svg")
     check_picture(picture, lesson, search, players)
+    check_footnote(picture, lesson, letters)
     if long_run:
         check_long_run_summary(paragraphs, lesson, search, long_run)
         check_long_run_picture(picture, search, long_run)
@@ -274,15 +291,16 @@ def check(lesson, *options):
         assert not list(paragraphs) and not any(card.long_run for card in viewer.cards(picture))
 
 
-def check_all(lessons, *options):
+def check_all(lessons, *options, by=check):
     for lesson in lessons:
         try:
-            check(lesson, *options)
-        except Exception:
-            print(model.text_of(lesson), *options, file=sys.stderr)
+            by(lesson, *options)
+        except Exception as error:
+            print(model.text_of(lesson), *options, getattr(error, "stderr", ""), file=sys.stderr)
             raise
 
 
-check_all([model.PARRONDO, *model.HANDMADE, *map(model.generated, range(80))])
-check_all([model.PARRONDO, *model.HANDMADE, *map(model.rutted, range(40))], "--long-run")
-check_all([model.generated(seed, may_compare=False) for seed in range(60)], "--long-run")
+if __name__ == "__main__":
+    check_all([model.PARRONDO, *model.HANDMADE, *map(model.generated, range(80))])
+    check_all([model.PARRONDO, *model.HANDMADE, *map(model.rutted, range(40))], "--long-run")
+    check_all([model.generated(seed, may_compare=False) for seed in range(60)], "--long-run")
