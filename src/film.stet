@@ -4,7 +4,7 @@ import ./games { State, Turns }
 import ./lessons { Lesson }
 import ./orders { Order }
 import ./paths { game_for, is_average, paths_after, result_of }
-import ./player { is_possible_move }
+import ./player { is_given_move, is_possible_move }
 import ./session { Session }
 import ./tosses { Tosses }
 
@@ -34,6 +34,16 @@ pub fn record(lesson: Lesson, order: Order, turns: Turns, tosses: Tosses) -> Fil
     )
   }
 
+  // It acts out each given result on that result's turn.
+  claim every turn in 1..=min(turns, tosses.given.size) {
+    is_given_move(
+      game_for(lesson, order, turn),
+      player_after(result.frames, turn - 1),
+      player_after(result.frames, turn),
+      tosses.given[turn - 1],
+    )
+  }
+
   var session = Session.new(lesson, order, tosses)
   var frames: List<Frame> = [snapshot(session, [])]
   for played in 0..turns {
@@ -49,6 +59,16 @@ pub fn record(lesson: Lesson, order: Order, turns: Turns, tosses: Tosses) -> Fil
         game_for(lesson, order, turn),
         player_after(frames, turn - 1),
         player_after(frames, turn),
+      )
+    }
+
+    invariant session.given == tosses.given
+    invariant every turn in 1..=min(played, tosses.given.size) {
+      is_given_move(
+        game_for(lesson, order, turn),
+        player_after(frames, turn - 1),
+        player_after(frames, turn),
+        tosses.given[turn - 1],
       )
     }
 

@@ -3,6 +3,7 @@ import big { Nat }
 import random
 import ./distribution { leads }
 import ./games { Amount, Game, LastResult, Outcome, State, odds, weight_of }
+import ./paths { result_of }
 
 pub type Player { pub readonly state: State, luck: random.Rng }
 
@@ -25,13 +26,30 @@ pub fn Player.play(edit self, game: Game) {
   @state = @state.after(outcomes[holder_of(ticket, outcomes)].change)
 }
 
+// Whether the move has the given result, and no outcome that could give it is for a smaller amount.
+pub spec fn is_given_move(game: Game, from: State, to: State, given: LastResult) -> Bool {
+  result_of(to.fortune - from.fortune) == given
+    and every outcome in odds(game, from.fortune, from.last) {
+      if can_give(outcome, given) { (to.fortune - from.fortune).abs() <= outcome.change.abs() }
+    }
+}
+
+pub spec fn can_give(outcome: Outcome, given: LastResult) -> Bool {
+  outcome.weight.value() > 0 and result_of(outcome.change) == given
+}
+
 pub fn Player.can_follow(self, game: Game, given: LastResult) -> Bool {
+  claim result
+    == any outcome in odds(game, @state.fortune, @state.last) { can_give(outcome, given) }
+
   smallest_change(game.outcomes(@state), given) is not none
 }
 
 // Plays a turn whose result is given. It uses up no luck.
 pub fn Player.follow(edit self, game: Game, given: LastResult) {
   require @can_follow(game, given)
+  claim is_possible_move(game, old @state, @state)
+  claim is_given_move(game, old @state, @state, given)
 
   change = smallest_change(game.outcomes(@state), given) else panic("it can be followed")
   @state = @state.after(change)

@@ -7,7 +7,7 @@ import ./lessons { Lesson }
 import ./merging { merges }
 import ./orders { Order, is_order }
 import ./paths { game_for, is_average, is_table, paths_after }
-import ./player { Player, is_possible_move }
+import ./player { Player, is_given_move, is_possible_move }
 import ./tosses { Tosses }
 
 pub type Session {
@@ -27,6 +27,7 @@ pub fn Session.new(take lesson: Lesson, take order: Order, tosses: Tosses) -> Se
   require order.size > 0, order.all(game => game < lesson.games.size)
   claim result.lesson == lesson and result.order == order and result.turns_played == 0
   claim result.player.state.fortune == lesson.start and result.player.state.last == :neither
+  claim result.given == tosses.given
 
   distribution = Distribution.certain(lesson.start)
   player = Player.new(lesson.start, tosses.seed)
@@ -43,6 +44,10 @@ pub fn Session.play(edit self) {
   require @turns_played < max_turns
   claim @lesson == old @lesson and @order == old @order and @turns_played == old @turns_played + 1
   claim is_possible_move(game_for(@lesson, @order, @turns_played), old @player.state, @player.state)
+  claim @given == old @given
+  claim if @given.get(old @turns_played) is some(given) {
+    is_given_move(game_for(@lesson, @order, @turns_played), old @player.state, @player.state, given)
+  }
 
   game = orders.next_game(@lesson.games, @order, @turns_played)
   proof merging.flows_like_paths(@distribution, paths_after(@lesson, @order, @turns_played), game)

@@ -11,6 +11,14 @@ pub data Unusable { reason: Text }
 
 // Reads letters such as "WWLSW".
 pub fn parse(letters: Str, turns: Turns) -> List<LastResult> {
+  claim succeeds
+    == (1 <= letters.size <= turns and every letter in letters.bytes { letter is 'W' | 'L' | 'S' })
+  claim if succeeds {
+    result.size == letters.size and every at, given in result {
+      (given == :won) == (letters[at] == 'W') and (given == :lost) == (letters[at] == 'L')
+    }
+  }
+
   if letters.is_empty() {
     fail Unusable { reason: "it has no letters: give W, L or S for each turn" }
   }
