@@ -3,6 +3,7 @@
 set -eu
 
 "$PROGRAM" --help | grep -q usage
+"$PROGRAM" --help | grep -qF -- '--duck RESULTS'
 
 # A search of 510 orders, whose fractions have over a hundred digits.
 "$PROGRAM" --turns 60 --length 8 > out
@@ -13,6 +14,12 @@ grep -qF 'yet repeating ABABB wins' out
 "$PROGRAM" --turns 2 --length 18 | grep -qF 'Best of 524,286 orders'
 "$PROGRAM" --turns 300 --length 3 --out long.svg > out
 grep -qF 'Turn 300 of 300' long.svg
+
+# Nearly as many letters as one argument can hold on Linux.
+printf 'game A\nalways: win 1000000000\n' > sure
+letters=$(head -c 131000 /dev/zero | tr '\0' W)
+"$PROGRAM" sure --turns 131000 --length 1 --duck "$letters" --out /dev/stdout 2> errors |
+  grep -qF 'with 131,000 turns given.'
 
 # The picture doesn't replace the games, even by way of a link.
 printf 'game A\nalways: stay\n' > games
