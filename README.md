@@ -9,6 +9,7 @@ turn, for that order and for each game alone. A rubber duck hops on top as one s
     tmp/main examples/streaks.games --out streaks.svg --turns 30 --length 6 --seed 7
     tmp/main --turns 3 --exact                   # also prints every fraction of every turn
     tmp/main --turns 4 --long-run                # also says what wins in the end
+    tmp/main --duck WWLW                         # the duck acts out the class's first four turns
 
 Open the SVG in a browser. A viewer that can't animate shows the last turn. By default there are 40
 turns, and orders of up to 5 games, so the first run ends with:
@@ -45,6 +46,22 @@ Exact fractions grow with every turn. Parrondo's games take well under a second 
 10 s with `--length 14`, and about 20 s with `--turns 1000 --length 3`, whose picture is 16 MB.
 Many different prizes cost far more, since every possible fortune is kept. A lottery with six
 outcomes takes about 10 s for 20 turns, but many minutes and 4 GB for the default 40.
+
+## Tossing for the duck
+Have the class play a few turns, and give the results to `--duck`, as in `--duck WWLSW`. Each
+capital letter is one turn, from the first: `W` for a win, `L` for a loss and `S` for staying.
+
+- The duck wins or loses what that turn's rule pays. Of several prizes or losses, it takes the
+  smallest that has a chance. The result counts for `just won` and `just lost` like any other.
+- Every tank's duck follows the same letters, and so does `<- the player` under `--exact`. After the
+  last letter, it plays on from where it stands, with luck from `--seed`.
+- The letters change no probability, expected fortune, ranking or long-run gain. The view widens to
+  keep the duck in it, so after a rare run each column may hold more fortunes. The footnote says
+  how many turns were given.
+
+An empty list, an unknown letter or more letters than turns is a bad option. So is a letter that has
+no chance in one of the tanks, since the duck never makes an impossible move. Parrondo's games never
+stay, for example, so they refuse an `S`. The message names the turn, the order and the game.
 
 ## The long run
 "Best" and "wins" speak of the last turn. With `--length 2`, repeating AB wins after 40 turns, yet
@@ -96,6 +113,9 @@ what a file of games means, and src/paths.stet lists every way that an order's t
   one. An order counts as winning just if it ends above the start, and as losing if below.
 - The sample player sets out from the start, only makes moves to which the turn's game gives a
   chance above zero, and is never anywhere that the distribution calls impossible.
+- `--duck`'s letters are read as written. On each letter's turn the player has that result, by the
+  smallest amount that the turn's rule gives a chance. The tables of fortunes and the expected
+  fortunes are as above, whatever the letters are.
 - No order that's tried has a higher long-run gain than the leader, which is one of them. The next
   section says how those gains are known to be right.
 
@@ -120,12 +140,17 @@ at the file's text and end at exact fractions, before those become text or the p
 - That the ranking runs from best to worst, and begins with the order that's called best.
 - That each share is the limit for its own rule, the list of leaders and its ties, and which files
   `--long-run` refuses. test/long_run.py works out the gains and shares by another method.
+- That `--duck` is refused if some tank's duck can't follow it, and not otherwise. A duck that got
+  past the refusal would stop the program, and wouldn't make the move.
+- That the letters leave the rankings and long-run gains alone, though the code for those is never
+  given them, and that the duck in the picture is the player that `--exact` marks.
 - That a seed always gives the same player, and that outcomes come up as often as they should.
 - Writing the numbers out, and all of the picture. test/reference.py, which needs Python 3.10 or
   later, runs the built program on about two hundred lessons, half of them with `--long-run`, and
   compares it with a model that uses Python's fractions. It checks everything that's printed. It
   then plays the SVG, and after every turn measures the water, the jets, the duck, the wedge and the
   chart against the picture's own axes. Some of the lessons have several fortunes to a column.
+  test/duck.py does the same for over a hundred runs with `--duck`, including very rare ones.
 - That the animation runs in a browser, with no words written over others. test/browser.py needs
   `chromium` on the PATH, and no other browser is tried.
 

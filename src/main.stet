@@ -21,7 +21,7 @@ data Options {
   turns: Turns = 40,      // how many turns to play
   length: MaxLength = 5,  // try every order of up to N games
   seed: Int = 1,          // chooses the sample player's luck
-  duck: Text?,            // the duck's first turns, such as WWLSW: W wins, L loses, S stays
+  duck: Text?,            // the duck's first turns, such as WWL: W wins, L loses, S stays
   exact: Bool,            // also print every fortune's exact probability after each turn
   long_run: Bool,         // also rank the orders by their gain per turn in the long run
 }
