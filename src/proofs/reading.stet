@@ -77,6 +77,7 @@ proof fn finishing_keeps_the_text(written: WrittenGame, draft: Draft, game: Game
   prove every at, rule in game.rules {
     spells_outcomes(body(written.rules[at]), rule.outcomes, game.whole.value())
   } by {
+    // Giving the chances one denominator changes none of them.
     weighing_keeps_the_text(
       body(written.rules[at]),
       draft.rules[at].outcomes,
