@@ -109,13 +109,14 @@ what a file of games means, and src/paths.stet lists every way that an order's t
   Each has exactly the probability that comes of playing the order's games in turn from the start,
   and these add up to one. The expected fortune is their exact average.
 - Every order up to the chosen length is tried, and is judged by its expected fortune after the last
-  turn. None has a higher one than the order that's called best, and every shorter order has a lower
-  one. An order counts as winning just if it ends above the start, and as losing if below.
-- The sample player sets out from the start, only makes moves to which the turn's game gives a
-  chance above zero, and is never anywhere that the distribution calls impossible.
-- `--duck`'s letters are read as written. On each letter's turn the player has that result, by the
-  smallest amount that the turn's rule gives a chance. The tables of fortunes and the expected
-  fortunes are as above, whatever the letters are.
+  turn. No order beats the one that's called best, and no shorter order ties with it.
+- An order "wins" if its expected fortune ends above the start, and "loses" if it ends below.
+- The duck sets out from the start, and its luck only gives it moves that have a chance above zero.
+  Its fortune is always one that's in the turn's table.
+- `--duck`'s letters are read as written. If the turn's rule gives a letter a chance, the duck has
+  that result, and takes the smallest such prize or loss that can happen. The next section covers a
+  letter with no chance.
+- The letters change no table of fortunes, and no expected fortune.
 - No order that's tried has a higher long-run gain than the leader, which is one of them. The next
   section says how those gains are known to be right.
 
@@ -124,13 +125,16 @@ at the file's text and end at exact fractions, before those become text or the p
 
 ## What's checked as it runs
 - That each rule's chances add up to one is checked whenever a file is read.
+- Before the duck acts out a letter, that result is checked to have a chance, so the duck never
+  makes an impossible move. A letter with no chance should have been refused by then, and would stop
+  the program.
 - Reducing a fraction, and giving a game's chances one denominator, rely on the library's greatest
   common divisor, which isn't proved. Each of those divisions is checked to leave no remainder, so a
   fault there would stop the program, and wouldn't change a probability.
 - Every long-run gain is checked against the games, for one turn from each remainder, last result
   and place in the order. It's proved that a gain that passes is exactly the limit: however many
-  turns are played, the expected gain stays within a fixed amount of that gain for each turn. One
-  that failed would stop the program. That none fails is only tested.
+  turns are played, the expected gain stays within a fixed amount of the long-run gain times the
+  number of turns. One that failed would stop the program. That none fails is only tested.
 - That an order's shares add up to one, and weight its rules' average winnings to its long-run gain,
   is checked whenever they're printed.
 
@@ -140,10 +144,9 @@ at the file's text and end at exact fractions, before those become text or the p
 - That the ranking runs from best to worst, and begins with the order that's called best.
 - That each share is the limit for its own rule, the list of leaders and its ties, and which files
   `--long-run` refuses. test/long_run.py works out the gains and shares by another method.
-- That `--duck` is refused if some tank's duck can't follow it, and not otherwise. A duck that got
-  past the refusal would stop the program, and wouldn't make the move.
-- That the letters leave the rankings and long-run gains alone, though the code for those is never
-  given them, and that the duck in the picture is the player that `--exact` marks.
+- That `--duck` is refused if some tank's duck can't follow it, and not otherwise.
+- That every tank's duck is given the letters, and is the player that `--exact` marks.
+- That the letters leave the rankings and long-run gains alone. The code for those never sees them.
 - That a seed always gives the same player, and that outcomes come up as often as they should.
 - Writing the numbers out, and all of the picture. test/reference.py, which needs Python 3.10 or
   later, runs the built program on about two hundred lessons, half of them with `--long-run`, and
