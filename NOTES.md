@@ -1,10 +1,7 @@
 # Notes
 
 ## Open questions
-- What should `--duck` do with a letter that one tank's rule gives no chance, such as `S` in
-  Parrondo's games? Every duck has to follow the letters, but none may make a move that has zero
-  probability (rule 4). For now the whole run is refused as a bad option, even if the other tanks'
-  ducks could follow.
+None.
 
 ## Rules that must always hold
 1. After every turn, the probabilities are exact fractions that add up to one.

@@ -60,8 +60,9 @@ capital letter is one turn, from the first: `W` for a win, `L` for a loss and `S
   how many turns were given.
 
 An empty list, an unknown letter or more letters than turns is a bad option. So is a letter that has
-no chance in one of the tanks, since the duck never makes an impossible move. Parrondo's games never
-stay, for example, so they refuse an `S`. The message names the turn, the order and the game.
+no chance in any one tank, even if the others could follow it, since the duck never makes an
+impossible move. Parrondo's games never stay, for example, so they refuse an `S`. The message names
+the turn, the order and the game.
 
 ## The long run
 "Best" and "wins" speak of the last turn. With `--length 2`, repeating AB wins after 40 turns, yet
