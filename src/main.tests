@@ -854,3 +854,53 @@ test "the footnote counts the given turns, and names the seed only if it was use
     expect saved("chance.svg").contains("seed") == luck.contains("seed")
   })
 }
+
+test "a rule on a game's first line is refused" with scenarios {
+  (text, line_number) = each(
+    (
+      """
+        game A
+          always: win 1 at 49.5%, else lose 1
+        game B: if fortune mod 3 = 0: win 1 at 0.095, else lose 1
+          otherwise: win 1 at 74.5%, else lose 1
+        """,
+      3,
+    ),
+    ("game A: always: win 1 at 1/2, else lose 1\n  always: lose 1\n", 1),
+  )
+  stderr =
+    "chance: games:{line_number}: this description reads as a rule, which needs a line of its own\n"
+  check_games(text, "", CommandResult { exit_code: 1, stderr })
+}
+
+test "a description may begin like a rule, or have a colon" with scenarios {
+  text = """
+    game A: always a loser
+      always: win 1 at 18/38, else lose 1
+    game B: odds: 2 to 1
+      always: win 2 at 12/38, else lose 1
+    game C: iffy: a corner
+      always: win 8 at 4/38, else lose 1
+    game D: if you dare
+      always: win 35 at 1/38, else lose 1
+    """
+  stdout = """
+    Expected fortune after 40 turns, starting from 0
+
+    Each game alone:
+      A  -2.1053  loses
+      B  -2.1053  loses
+      C  -2.1053  loses
+      D  -2.1053  loses
+
+    Best of 4 orders, up to length 1:
+      A  -2.1053  loses
+      B  -2.1053  loses
+      C  -2.1053  loses
+      D  -2.1053  loses
+
+    No order that was tried wins. The best is A, which loses.
+
+    """
+  check_games(text, "--length 1", CommandResult { stdout })
+}
