@@ -5,8 +5,8 @@ import big { Nat }
 import ./fraction { Fraction, Ratio, exact_quotient, written_chance }
 import ./games { Amount, Condition, Divisor, Game, Outcome, Rule }
 import ./notation {
-  WrittenGame, body, heading, spells_change, spells_condition, spells_conditions, spells_game,
-  spells_outcome, spells_outcomes, written_games, written_start,
+  WrittenGame, body, heading, hides_rule, spells_change, spells_condition, spells_conditions,
+  spells_game, spells_outcome, spells_outcomes, written_games, written_start,
 }
 
 pub data Lesson { start: Amount, games: List<Game> } where games.size > 0
@@ -30,6 +30,11 @@ pub fn parse(text: Str) -> Lesson {
     result.start == (written_start(file) else 0)
       and result.games.size == written_games(file).size
       and every at, game in result.games { spells_game(written_games(file)[at], game) }
+  }
+
+  // No rule is lost by being taken for a description.
+  claim if succeeds {
+    every line in file { not hides_rule(line.trim()) }
   }
 
   lines = text.trim_prefix("\u{feff}").lines()

@@ -103,6 +103,18 @@ test "a mistake in the file's shape names its line" {
   expect mistake("hello").starts_with("1: expected `start N`")
 }
 
+// The proofs don't say that the other descriptions are accepted.
+test "a description is refused just if it has a colon, after a rule's first word" {
+  word = each("if", "always", "otherwise", "iffy", "If", "always,", "not if", "# if", ": if")
+  rest = each("", " you dare", ":", ": stay", " : stay", "\tjust won: win 1", " a loser: 2 to 1")
+  text = "game A\nalways: stay\ngame B:{each("", " ", " \t")}{word}{rest}\notherwise: stay"
+  if word is "if" | "always" | "otherwise" and rest.contains(":") {
+    expect mistake(text).starts_with("3: ") and mistake(text).contains("a line of its own")
+  } else {
+    expect parse(text).games[1].description == "{word}{rest}"
+  }
+}
+
 test "a damaged file is read or refused, without a panic" (position: u16, new_byte: u8?) {
   var damaged = copy parrondo.bytes
   at = Int(position) % damaged.size

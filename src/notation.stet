@@ -33,6 +33,13 @@ pub spec fn heading(line: [u8]) -> [List<u8>] {
 // The text after a line's colon.
 pub spec fn body(line: [u8]) -> [u8] { line.cut(':').1 else [] }
 
+// Whether the line begins a game, and goes on with what would be taken for a rule by itself.
+pub spec fn hides_rule(line: [u8]) -> Bool {
+  heading(line) is ["game", _]
+    and body(line).trim().cut(':') is (head, some(_))
+    and head.word_list() is ["if" | "always" | "otherwise", ..]
+}
+
 // Whether the game has just the written rules, in their order.
 pub spec fn spells_game(written: WrittenGame, game: Game) -> Bool {
   written.name == game.name.bytes
