@@ -34,6 +34,8 @@ standard error.
 
 - A game's name is one capital letter. The first rule that fits is used, and the last has to be
   `otherwise` or `always`.
+- A rule needs a line of its own. So a description is refused if it has a colon, and its first word
+  before that is `if`, `always` or `otherwise`. `always a loser` and `odds: 2 to 1` are fine.
 - A condition is `just won`, `just lost`, `fortune mod M = R`, or `fortune` compared with a number
   by `<`, `<=`, `=`, `>=` or `>`. Put spaces between the words, and join conditions with `and`.
 - An outcome is `win N`, `lose N` or `stay`. A rule's chances have to add up to exactly one. `else`
@@ -104,7 +106,8 @@ The claims measure the program against two definitions that it never runs. src/n
 what a file of games means, and src/paths.stet lists every way that an order's turns could go.
 
 - If a file is accepted, the games are the ones that it spells: the same start, the same rules in
-  the same order, and exactly the conditions, stakes and chances that were written.
+  the same order, and exactly the conditions, stakes and chances that were written. None of its
+  descriptions begins with `if`, `always` or `otherwise` and has a colon, as a rule does.
 - A turn uses the first rule that fits the player's fortune and last result.
 - After every turn, the table of fortunes has each possible fortune once, in order, and no other.
   Each has exactly the probability that comes of playing the order's games in turn from the start,

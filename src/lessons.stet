@@ -41,6 +41,7 @@ pub fn parse(text: Str) -> Lesson {
   var reader = Reader {}
   for index, line in lines {
     invariant reader.has_read(lines[..index])
+    invariant every earlier in lines[..index] { not hides_rule(earlier.trim()) }
 
     line_number = index + 1
     reader.read(line.trim(), line_number) catch problem {
@@ -75,6 +76,8 @@ fn Reader.read(edit self, line: Str, line_number: Int) {
     }
   }
 
+  claim if succeeds { not hides_rule(line) }
+
   if line.is_empty() or line.starts_with("#") { return }
   (head, rest) = line.cut(':')
   words = head.words().list()
@@ -101,7 +104,16 @@ fn Reader.begin_game(edit self, name: Str, description: Str, line_number: Int) {
     fail Problem { message: "there's already a game {name}" }
   }
 
+  if reads_as_rule(description) {
+    fail Problem { message: "this description reads as a rule, which needs a line of its own" }
+  }
+
   @drafts.push(Draft { name, description, line_number })
+}
+
+fn reads_as_rule(description: Str) -> Bool {
+  (head, rest) = description.cut(':')
+  rest is not none and head.words().list() is ["if" | "always" | "otherwise", ..]
 }
 
 fn Reader.add_rule(edit self, conditions: [Condition], outcomes: Str) {
