@@ -904,3 +904,32 @@ test "a description may begin like a rule, or have a colon" with scenarios {
     """
   check_games(text, "--length 1", CommandResult { stdout })
 }
+
+test "--out doesn't replace another lesson, but does replace a picture" with scenarios {
+  lesson = "start 5\ngame B\n  always: win 2 at 1/4, else lose 1\n"
+  stdout = """
+    Expected fortune after 4 turns, starting from 5
+
+    Each game alone:
+      B  4.0000  loses
+
+    Best of 1 order, up to length 1:
+      B  4.0000  loses
+
+    No order that was tried wins. The best is B, which loses.
+
+    """
+  with_tool(() => {
+    scenarios.write_file("a.games", "game A\n  always: win 1 at 49.5%, else lose 1\n")
+    scenarios.write_file("b.games", lesson)
+    scenarios.write_file("old.pic", "<svg xmlns=\"http://www.w3.org/2000/svg\"/>\n")
+    expect run_command("a.games --out b.games") == CommandResult {
+      exit_code: 2,
+      stderr: "chance: b.games isn't a picture, so it won't be replaced: choose another --out\n",
+    }
+
+    expect saved("b.games") == lesson
+    expect run_command("b.games --turns 4 --length 1 --out old.pic") == CommandResult { stdout }
+    expect saved("old.pic").contains(">B alone<")
+  })
+}
