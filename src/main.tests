@@ -933,3 +933,21 @@ test "--out doesn't replace another lesson, but does replace a picture" with sce
     expect saved("old.pic").contains(">B alone<")
   })
 }
+
+test "no file loses its contents, unless it's a picture" (rest: List<u8>) with scenarios {
+  contents = concat([each("", "<sv", " <svg", "<SVG", "<?xml?><svg", "<svg"), rest])
+  (name, options) =
+    each(("chance.svg", ""), ("notes.svg", "--out notes.svg"), ("notes", "-o notes"))
+  with_tool(() => {
+    scenarios.write_file(name, contents)
+    result = run_command("parity -t 1 -l 1 {options}")
+    if contents.is_empty() or contents.starts_with("<svg") {
+      expect result.exit_code == 0 and saved(name).contains(">A alone<")
+    } else {
+      expect result.exit_code == 2 and result.stdout == "" and result.stderr.contains("--out")
+      expect scenarios.read_file_bytes(name) == contents
+    }
+
+    expect name == "chance.svg" or read_file("chance.svg") is none
+  })
+}

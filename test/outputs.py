@@ -1,7 +1,10 @@
 #!/usr/bin/env python3
-# Wherever the picture is sent, it arrives whole and alone, and so does the report.
+# Wherever the picture is sent, it arrives whole and alone, and so does the report. No other file
+# loses its contents.
 import os
+import signal
 import subprocess
+import time
 from pathlib import Path
 from subprocess import DEVNULL, PIPE
 
@@ -45,3 +48,42 @@ with subprocess.Popen(["cat"], stdin=PIPE, stdout=PIPE) as reader:
     pipe = reader.stdin.fileno()
     assert run(f"/dev/fd/{pipe}", pass_fds=[pipe]) == (report, b"")
     assert reader.communicate()[0] == picture
+
+# A file that isn't a picture is kept, by whatever name it's reached and whoever has it open.
+NOTES = b"my notes\n"
+notes = Path("notes")
+notes.write_bytes(NOTES)
+os.symlink("notes", "link-to-notes")
+os.link("notes", "other-name")
+for out in ["notes", notes.resolve(), "link-to-notes", "other-name"]:
+    done = subprocess.run([*COMMAND, f"--out={out}"], capture_output=True)
+    assert (done.returncode, done.stdout) == (2, b"") and b"--out" in done.stderr, out
+    assert Path(out).read_bytes() == NOTES
+with notes.open("ab") as file:
+    done = subprocess.run([*COMMAND, "--out=notes"], stdout=file, stderr=PIPE)
+assert done.returncode == 2 and notes.read_bytes() == NOTES
+
+# A standard stream replaces nothing, so it may add the picture to a log.
+for out in ["/dev/stdout", "/dev/fd/1", "link-to-stdout", "link-to-notes", "/dev/stderr"]:
+    notes.write_bytes(NOTES)
+    with notes.open("ab") as file:
+        streams = {"stdout": DEVNULL, "stderr": DEVNULL}
+        streams["stderr" if out == "/dev/stderr" else "stdout"] = file
+        subprocess.run([*COMMAND, f"--out={out}"], check=True, **streams)
+    assert notes.read_bytes() == NOTES + picture, out
+
+# A named pipe is only ever written.
+os.mkfifo("pipe")
+with subprocess.Popen(["cat", "pipe"], stdout=PIPE) as reader:
+    assert run("pipe") == (report, b"")
+    assert reader.communicate()[0] == picture
+
+# A file that's written during the search is kept too.
+command = [os.environ["PROGRAM"], "--turns=40", "--length=16", "--out=late"]
+with subprocess.Popen(command, stdout=PIPE, stderr=PIPE) as searching:
+    time.sleep(0.1)
+    searching.send_signal(signal.SIGSTOP)
+    Path("late").write_bytes(NOTES)
+    searching.send_signal(signal.SIGCONT)
+    assert searching.communicate()[0] == b""
+assert searching.returncode == 2 and Path("late").read_bytes() == NOTES
