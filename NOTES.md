@@ -18,6 +18,8 @@ None.
 9. The letters of `--duck` move only the duck. Every probability, expected fortune, ranking and
    long-run gain is the same as without them.
 10. After every turn, the duck in the picture has the fortune that `--exact` marks as the player's.
+11. A file that isn't a picture never loses its contents, and a refused run creates or changes no
+    file.
 
 ## Other rules
 - An order wins if its expected fortune ends above the start, and loses if it ends below.
@@ -44,8 +46,11 @@ None.
 - Colors repeat after five games, so a game's curve in the chart also carries its letter.
 - The picture shows up to 60 characters of a description, or 30 wide ones such as Chinese. It's cut
   off sooner if it would reach the numbers beside it.
-- The picture replaces any file with its name, except the file of games. It's saved after the search
-  and before the report, so if it can't be saved, no result is printed.
+- The picture is saved after the search and before the report, so if it can't be saved, no result is
+  printed.
+- A file that can't be read isn't known to be a picture, so it isn't replaced.
+- With `>> log`, `--out /dev/stdout` or a link adds the picture to the log. `--out log` would replace
+  the log, so it's refused like any other file.
 - Orders with the same long-run gain keep the sequence of the ranking by expected fortune, so the
   best order leads unless another has a higher gain.
 - The list of leaders leaves out repetitions, and any rotation of a higher-placed order with exactly

@@ -17,7 +17,8 @@ turns, and orders of up to 5 games, so the first run ends with:
     Every game loses by itself, yet repeating ABABB wins.
 
 `--out` may name a pipe. If it leads to standard output, as `/dev/stdout` does, the report goes to
-standard error.
+standard error. An ordinary file with something in it is replaced only if it begins with `<svg`, as
+the pictures do. Any other is refused as a bad option, and that goes for chance.svg too.
 
 ## Writing games
 

@@ -12,6 +12,10 @@ import ./search { MaxLength, Search }
 import ./tosses { Tosses, Unusable }
 
 const parrondo: Str = embed "../examples/parrondo.games"
+const picture_opening = "<svg"
+
+// Saving the picture is the only way that a file is changed.
+claim never uses files except [files.read, save_picture]
 
 // Finds the best repeating order of the betting games in FILE, and animates it beside each game
 // alone. With no FILE, it plays Parrondo's games.
@@ -103,18 +107,38 @@ fn is_stdout(out: Path) -> Bool {
 }
 
 fn save_picture(svg: Str, out: Path, games_file: cli.File?) {
-  {
-    if games_file is some(input) and io.is_same_file(input.path(), out) {
-      fail Failure {
-        exit_code: 2,
-        message: "the picture would overwrite the games: choose another --out",
-      }
-    }
+  claim before io.save_or_print(target, _) { target == out and check_out(out, _) returned _ }
 
+  {
+    check_out(out, games_file)
     io.save_or_print(out, add => add(svg))
   } catch io.Error(e) {
     fail Failure { exit_code: 3, message: "{e}" }
   }
+}
+
+// Refuses an `out` where the picture would destroy anything but another picture.
+fn check_out(out: Path, games_file: cli.File?) {
+  if games_file is some(input) and io.is_same_file(input.path(), out) {
+    fail bad_out("the picture would overwrite the games")
+  }
+
+  target = io.stat(out) else return
+  if target.kind != :file or target.size == 0 or is_link_to_stream(out) { return }
+  opening = io.open(out).read_exact(0, picture_opening.size) catch e { fail bad_out("{e}") }
+  if opening != picture_opening.bytes {
+    fail bad_out("{out} isn't a picture, so it won't be replaced")
+  }
+}
+
+// A save writes through such a link, as /dev/stdout is, and doesn't replace the stream's file.
+fn is_link_to_stream(out: Path) -> Bool {
+  io.stat_no_follow(out)?.kind == :link
+    and (io.is_same_file(out, "/dev/stdout") or io.is_same_file(out, "/dev/stderr"))
+}
+
+fn bad_out(reason: Str) -> Failure {
+  Failure { exit_code: 2, message: "{reason}: choose another --out" }
 }
 
 // The report goes to standard error if the picture has taken standard output.

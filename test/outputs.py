@@ -79,7 +79,7 @@ with subprocess.Popen(["cat", "pipe"], stdout=PIPE) as reader:
     assert reader.communicate()[0] == picture
 
 # A file that's written during the search is kept too.
-command = [os.environ["PROGRAM"], "--turns=40", "--length=16", "--out=late"]
+command = [os.environ["PROGRAM"], "--turns=20", "--length=16", "--out=late"]
 with subprocess.Popen(command, stdout=PIPE, stderr=PIPE) as searching:
     time.sleep(0.1)
     searching.send_signal(signal.SIGSTOP)
