@@ -951,3 +951,18 @@ test "no file loses its contents, unless it's a picture" (rest: List<u8>) with s
     expect name == "chance.svg" or read_file("chance.svg") is none
   })
 }
+
+// These games would take minutes to search.
+test "a missing folder is reported without a search" with scenarios {
+  text = """
+    start 10
+    game A
+      if fortune <= 0: stay
+      otherwise: win 1 at 49.5%, else lose 1
+    game B
+      if fortune <= 0: stay
+      otherwise: win 3 at 1/5, else lose 1
+    """
+  stderr = "chance: \"missing/x.svg\": no such file or folder\n"
+  check_games(text, "--length 18 --out missing/x.svg", CommandResult { exit_code: 3, stderr })
+}
