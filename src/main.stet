@@ -17,6 +17,9 @@ const picture_opening = "<svg"
 // Saving the picture is the only way that a file is changed.
 claim never uses files except [files.read, save_picture]
 
+// No search is begun for a picture that has nowhere to go.
+claim before search.run(_, _, _) { check_out returned _ }
+
 // Finds the best repeating order of the betting games in FILE, and animates it beside each game
 // alone. With no FILE, it plays Parrondo's games.
 data Options {

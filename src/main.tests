@@ -966,3 +966,30 @@ test "a missing folder is reported without a search" with scenarios {
   stderr = "chance: \"missing/x.svg\": no such file or folder\n"
   check_games(text, "--length 18 --out missing/x.svg", CommandResult { exit_code: 3, stderr })
 }
+
+// Parrondo's games never stay, and only the search can tell that `--duck S` has no chance.
+test "a bad --out is refused after the other early refusals, and before the search" with scenarios {
+  (out, exit_code, message) = each(
+    ("missing/x.svg", 3, "\"missing/x.svg\": no such file or folder"),
+    ("folder/missing/x.svg", 3, "\"folder/missing/x.svg\": no such file or folder"),
+    ("missing/", 3, "\"missing/\": no such file or folder"),
+    ("games/x.svg", 3, "\"games/x.svg\": it isn't a folder"),
+    ("folder", 3, "\"folder\": it's a folder"),
+    ("folder/", 3, "\"folder/\": it's a folder"),
+    ("./games", 2, "the picture would overwrite the games: choose another --out"),
+    ("parity", 2, "parity isn't a picture, so it won't be replaced: choose another --out"),
+  )
+  files: List<(Str, [u8])> = [("games", parrondo), ("parity", parity), ("folder/notes", "")]
+  scenarios.run(main, autostart: false, files: files, () => {
+    expect run_command("games -t 2 -l 2 --duck S --out {out}")
+      == CommandResult { exit_code, stderr: "chance: {message}\n" }
+
+    scenarios.write_file("broken", "game A")
+    scenarios.write_file("ruin", "game A\nif fortune = 0: stay\notherwise: lose 1")
+    for earlier in ["games --duck X", "absent", "broken", "ruin --long-run", "games -l 19"] {
+      expect run_command("{earlier} --out {out}") == run_command(earlier)
+    }
+
+    expect saved("games") == parrondo and saved("parity") == parity
+  })
+}

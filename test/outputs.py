@@ -78,6 +78,16 @@ with subprocess.Popen(["cat", "pipe"], stdout=PIPE) as reader:
     assert run("pipe") == (report, b"")
     assert reader.communicate()[0] == picture
 
+# A link is judged by where it leads, before a search that would take days.
+os.mkdir("folder")
+for name, target in [("to-nowhere", "missing/x.svg"), ("to-folder", "folder")]:
+    os.symlink(target, name)
+    command = [os.environ["PROGRAM"], "--turns=10000", "--length=18", f"--out={name}"]
+    done = subprocess.run(command, capture_output=True, timeout=20)
+    assert (done.returncode, done.stdout) == (3, b""), name
+os.symlink("folder/new.svg", "to-new")
+assert run("to-new") == (report, b"") and Path("folder/new.svg").read_bytes() == picture
+
 # A file that's written during the search is kept too.
 command = [os.environ["PROGRAM"], "--turns=20", "--length=16", "--out=late"]
 with subprocess.Popen(command, stdout=PIPE, stderr=PIPE) as searching:
