@@ -46,8 +46,9 @@ None.
 - Colors repeat after five games, so a game's curve in the chart also carries its letter.
 - The picture shows up to 60 characters of a description, or 30 wide ones such as Chinese. It's cut
   off sooner if it would reach the numbers beside it.
-- The picture is saved after the search and before the report, so if it can't be saved, no result is
-  printed.
+- `--out` is checked after every other refusal that comes before the search, and again on saving.
+- The picture is saved after the search and before the report. So after a fault that shows only on
+  saving, such as a full disk or a read-only folder, no result is printed.
 - A file that can't be read isn't known to be a picture, so it isn't replaced.
 - With `>> log`, `--out /dev/stdout` or a link adds the picture to the log. `--out log` would replace
   the log, so it's refused like any other file.

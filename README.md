@@ -18,7 +18,9 @@ turns, and orders of up to 5 games, so the first run ends with:
 
 `--out` may name a pipe. If it leads to standard output, as `/dev/stdout` does, the report goes to
 standard error. An ordinary file with something in it is replaced only if it begins with `<svg`, as
-the pictures do. Any other is refused as a bad option, and that goes for chance.svg too.
+the pictures do. Any other is refused as a bad option, and that goes for chance.svg too. That
+refusal comes before the search, and so does the report of a missing folder, or of an `--out` that's
+itself a folder.
 
 ## Writing games
 

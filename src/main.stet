@@ -1,5 +1,6 @@
 // The command: reads the games, searches their orders, and writes what it found.
 import cli
+import file_details
 import io
 import system
 import ./games { Turns }
@@ -14,8 +15,8 @@ import ./tosses { Tosses, Unusable }
 const parrondo: Str = embed "../examples/parrondo.games"
 const picture_opening = "<svg"
 
-// Saving the picture is the only way that a file is changed.
-claim never uses files except [files.read, save_picture]
+// Saving the picture is the only way that a file is changed. `check_folder` just opens a folder.
+claim never uses files except [files.read, check_folder, save_picture]
 
 // No search is begun for a picture that has nowhere to go.
 claim before search.run(_, _, _) { check_out returned _ }
@@ -83,16 +84,17 @@ fn run(options: Options) {
     fail Failure { exit_code: 2, message }
   }
 
+  out: Path = if options.out is some(named) { named.path() } else { "chance.svg" }
+  check_out(out, options.file) catch io.Error(e) { fail cant_save(e) }
+
   found = search.run(lesson, options.turns, options.length)
   long_run = modulus.map(common => leaders.run(lesson, found, options.length, common))
   for order in leaders.compared(found, long_run) {
     duck.check(lesson, order) catch e { fail bad_duck(e) }
   }
 
-  out: Path = if options.out is some(named) { named.path() } else { "chance.svg" }
-
   // This is asked first, since a save replaces the file that standard output may have open.
-  shares_stdout = is_stdout(out) catch e { fail Failure { exit_code: 3, message: "{e}" } }
+  shares_stdout = is_stdout(out) catch e { fail cant_save(e) }
   save_picture(picture.draw(lesson, found, long_run, options.turns, duck), out, options.file)
   with_report_stream(
     shares_stdout,
@@ -109,6 +111,7 @@ fn is_stdout(out: Path) -> Bool {
   target.kind != :char_device and io.is_same_file(out, "/dev/stdout")
 }
 
+// `out` is checked again, since it may have changed during the search.
 fn save_picture(svg: Str, out: Path, games_file: cli.File?) {
   claim before io.save_or_print(target, _) { target == out and check_out(out, _) returned _ }
 
@@ -116,17 +119,19 @@ fn save_picture(svg: Str, out: Path, games_file: cli.File?) {
     check_out(out, games_file)
     io.save_or_print(out, add => add(svg))
   } catch io.Error(e) {
-    fail Failure { exit_code: 3, message: "{e}" }
+    fail cant_save(e)
   }
 }
 
-// Refuses an `out` where the picture would destroy anything but another picture.
+// Refuses an `out` where there's no place for a file, or where the picture would destroy anything
+// but another picture.
 fn check_out(out: Path, games_file: cli.File?) {
   if games_file is some(input) and io.is_same_file(input.path(), out) {
     fail bad_out("the picture would overwrite the games")
   }
 
-  target = io.stat(out) else return
+  target = io.stat(out) else return check_folder(out)
+  if target.kind == :folder { fail io.error(out, :is_folder) }
   if target.kind != :file or target.size == 0 or is_link_to_stream(out) { return }
   opening = io.open(out).read_exact(0, picture_opening.size) catch e { fail bad_out("{e}") }
   if opening != picture_opening.bytes {
@@ -134,11 +139,18 @@ fn check_out(out: Path, games_file: cli.File?) {
   }
 }
 
+// Fails unless the new file's folder is there. The limits only let it be opened by way of the file.
+fn check_folder(out: Path) {
+  file_details.with_parent(file_details.resolve_link(out), (_, _) => {})
+}
+
 // A save writes through such a link, as /dev/stdout is, and doesn't replace the stream's file.
 fn is_link_to_stream(out: Path) -> Bool {
   io.stat_no_follow(out)?.kind == :link
     and (io.is_same_file(out, "/dev/stdout") or io.is_same_file(out, "/dev/stderr"))
 }
+
+fn cant_save(error: io.Error) -> Failure { Failure { exit_code: 3, message: "{error}" } }
 
 fn bad_out(reason: Str) -> Failure {
   Failure { exit_code: 2, message: "{reason}: choose another --out" }
