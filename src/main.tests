@@ -993,3 +993,66 @@ test "a bad --out is refused after the other early refusals, and before the sear
     expect saved("games") == parrondo and saved("parity") == parity
   })
 }
+
+test "three small lotteries are searched in good time" with scenarios {
+  text = """
+    game A
+      always: win 4 at 1/10, win 19 at 1/100, win 499 at 1/2000, else lose 1
+    game B
+      always: win 2 at 1/8, win 49 at 1/200, win 9999 at 1/100000, else lose 1
+    game C
+      always: win 35 at 1/38, else lose 1
+    """
+  stdout = """
+    Expected fortune after 40 turns, starting from 0
+
+    Each game alone:
+      A   -2.0000  loses
+      B  -11.0000  loses
+      C   -2.1053  loses
+
+    Best of 363 orders, up to length 5:
+      A      -2.0000  loses
+      AAAAC  -2.0211  loses
+      AAACA  -2.0211  loses
+      AACAA  -2.0211  loses
+      ACAAA  -2.0211  loses
+
+    No order that was tried wins. The best is A, which loses.
+
+    """
+  check_games(text, "", CommandResult { stdout })
+}
+
+test "so are lotteries that see the remainder and the last result" with scenarios {
+  text = """
+    start -7
+    game A: a scratch card with a second chance
+      if just lost: win 4 at 1/8, win 19 at 1/100, win 499 at 1/2000, else lose 1
+      otherwise: win 4 at 1/20, else lose 1
+    game B: a raffle that favors even fortunes
+      if fortune mod 2 = 0: win 2 at 1/4, win 49 at 1/200, win 9999 at 1/100000, else lose 1
+      otherwise: win 2 at 1/100, else lose 1
+    game C: one number at roulette
+      always: win 35 at 1/38, else lose 1
+    """
+  stdout = """
+    Expected fortune after 40 turns, starting from -7
+
+    Each game alone:
+      A   -8.7844  loses
+      B  -21.7982  loses
+      C   -9.1053  loses
+
+    Best of 363 orders, up to length 5:
+      CA     -6.9868  wins
+      CAACA  -7.2689  loses
+      CACAA  -7.2689  loses
+      CACAC  -7.4105  loses
+      CACCA  -7.4105  loses
+
+    Every game loses by itself, yet repeating CA wins.
+
+    """
+  check_games(text, "", CommandResult { stdout })
+}
