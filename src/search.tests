@@ -1,3 +1,7 @@
+import big { Integer }
+import ./games { Amount }
+import ./remainders { Modulus }
+
 const parrondo: Str = embed "../examples/parrondo.games"
 
 fn ranked_names(text: Str, turns: Turns, max_length: MaxLength) -> List<Text> {
@@ -104,6 +108,72 @@ test "the ranking begins with the best, and goes down by fortune, length and the
   expect keys.size == 3 + 6 + 24
   expect keys[0].2 == found.best.order
   for at in 1..keys.size { expect keys[at - 1] < keys[at] }
+}
+
+// With prizes like these, nearly every mix of results leads to a fortune of its own.
+type Prize = Amount where it >= 1
+
+data Lottery { small: Prize, large: Prize, loss: Prize, stays: Sixths }
+data LotteryGame { on_multiples: Lottery, after_loss: Lottery, otherwise: Lottery }
+
+// Each change, with its chance in tenths.
+fn Lottery.outcomes(self) -> List<(Int, Int)> {
+  [(@small, 2), (@large, 1), (0, @stays), (-@loss, 7 - @stays)]
+}
+
+fn Lottery.written(self) -> Text {
+  "win {@small} at 0.2, win {@large} at 0.1, stay at 0.{@stays}, else lose {@loss}"
+}
+
+fn LotteryGame.written(self, name: Str, modulus: Modulus) -> Text {
+  """
+    game {name}
+    if just lost: {@after_loss.written()}
+    if fortune mod {modulus} = 0: {@on_multiples.written()}
+    otherwise: {@otherwise.written()}
+    """
+}
+
+// Works back from the last turn, with the winnings that are still to come from each remainder,
+// after a loss and after any other result.
+fn model_winnings(schedule: [LotteryGame], modulus: Modulus, start: Int) -> Fraction {
+  var to_come = List.filled(2 * modulus, Integer.from_int(0)), whole = Integer.from_int(1)
+  for game in reverse schedule {
+    to_come = List.filled_by(2 * modulus, at => {
+      lottery = if at >= modulus {
+        game.after_loss
+      } else if at == 0 {
+        game.on_multiples
+      } else {
+        game.otherwise
+      }
+
+      var total = Integer.from_int(0)
+      for (change, tenths) in lottery.outcomes() {
+        next = (at + change).floor_mod(modulus) + if change < 0 { modulus } else { 0 }
+        total = total.add(whole.mul_int(change).add(to_come[next]).mul_int(tenths))
+      }
+
+      total
+    })
+
+    whole = whole.mul_int(10)
+  }
+
+  Fraction { numerator: to_come[start.floor_mod(modulus)], denominator: whole.magnitude }
+}
+
+test "any games that the long run accepts are judged in good time, whatever their prizes" (
+  a: LotteryGame,
+  b: LotteryGame,
+  modulus: Modulus,
+  start: Amount,
+) {
+  text = "start {start}\n{a.written("A", modulus)}\n{b.written("B", modulus)}"
+  for trial in run(lessons.parse(text), 20, 2).trials {
+    schedule = List.filled_by(20, turn => [a, b][trial.order[turn % trial.order.size]])
+    expect trial.expected.minus(start).equals(model_winnings(schedule, modulus, start))
+  }
 }
 
 const streaks: Str = embed "../examples/streaks.games"
