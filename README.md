@@ -48,9 +48,14 @@ The command exits with 1 for a mistake in the games, 2 for a bad option, a file 
 or games that `--long-run` refuses, and 3 if it can't write its output.
 
 Exact fractions grow with every turn. Parrondo's games take well under a second by default, about
-10 s with `--length 14`, and about 20 s with `--turns 1000 --length 3`, whose picture is 16 MB.
-Many different prizes cost far more, since every possible fortune is kept. A lottery with six
-outcomes takes about 10 s for 20 turns, but many minutes and 4 GB for the default 40.
+1 s with `--length 14`, 20 s with `--length 18`, and 5 s with `--turns 1000 --length 3`, whose
+picture is 16 MB.
+
+A tank keeps every possible fortune, so many different prizes cost far more. A lottery with six
+outcomes can take 1 s for 20 turns, but a minute and 7 GB for the default 40. The orders that get no
+tank are still quick to judge, so long as the file is one that `--long-run` would accept (see
+below). Three lotteries with two to four outcomes each take half a second by default. In any other
+file, every order keeps every fortune, and such lotteries take minutes.
 
 ## Tossing for the duck
 Have the class play a few turns, and give the results to `--duck`, as in `--duck WWLSW`. Each

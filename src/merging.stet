@@ -30,7 +30,7 @@ spec fn contribution(
 }
 
 // Anything that depends only on the state has the same weighted sum either way.
-proof fn same_sums(distribution: Distribution, paths: [Path], f: fn(Int, LastResult) -> Int) {
+pub proof fn same_sums(distribution: Distribution, paths: [Path], f: fn(Int, LastResult) -> Int) {
   require merges(distribution, paths)
   claim distribution.weights.entry_list()
       .sum(entry => entry.value.value() * f(entry.key.fortune, entry.key.last))

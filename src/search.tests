@@ -84,7 +84,9 @@ test "every trial matches a model that follows each path" (
   start: NearZero,
   turns: FewTurns,
 ) {
-  found = run(lessons.parse("start {start}\n{a.written("A")}\n{b.written("B")}"), turns, 3)
+  // A comparison changes how the orders are judged, even if it never holds.
+  second = b.written("B").replace("game B", each("game B", "game B\nif fortune > 99: stay"))
+  found = run(lessons.parse("start {start}\n{a.written("A")}\n{second}"), turns, 3)
   expect found.trials.size == 14
   for trial in found.trials {
     schedule = List.filled_by(turns, turn => [a, b][trial.order[turn % trial.order.size]])
