@@ -164,6 +164,9 @@ fn pour(
     invariant taken.value()
       == (old taken).value() + weight.value() * taken_by(outcomes[..at], from.fortune, modulus)
 
+    prove taken_by(outcomes[..at + 1], from.fortune, modulus)
+      == taken_by(outcomes[..at], from.fortune, modulus)
+        + outcome.weight.value() * excess(from.fortune + outcome.change, modulus)
     if outcome.weight.is_zero() { continue }
     (to, flow) = (from.after(outcome.change), weight.mul(outcome.weight))
     left = to.fortune.floor_mod(modulus)
