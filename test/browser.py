@@ -11,13 +11,12 @@ from urllib.parse import unquote
 
 CHROMIUM = shutil.which("chromium") or sys.exit("this test needs chromium on the PATH")
 
-# Asks what's under each text at moments through the loop. The chart's dots may cross, so their
-# letters don't count.
+# Asks what's under each text at moments through the loop, and what's over each letter in the chart.
 PAGE = """<!doctype html><meta charset="utf-8"><body style="margin: 0; width: 1280px">%s<script>
 // The animation's clock doesn't start until just after the page has loaded.
 onload = () => setTimeout(() => {
   const svg = document.querySelector("svg");
-  const texts = [...svg.querySelectorAll("text:not(.badge)")];
+  const texts = [...svg.querySelectorAll("text")];
   const duration = svg.querySelector("animate").getSimpleDuration();
   const found = {seen: [], overlaps: []};
   svg.pauseAnimations();
@@ -31,6 +30,7 @@ onload = () => setTimeout(() => {
         const words = texts.filter(each => owners.has(each)).map(each => each.textContent);
         found.seen.push(...words.filter(each => !found.seen.includes(each)));
         if (words.length > 1) found.overlaps.push(words);
+        if (text.matches(".badge") && here[0] != text) found.overlaps.push([moment, ...words]);
       }
     }
   }
@@ -59,6 +59,20 @@ def check(games, turns, length, *options):
     assert any(words.startswith("The dashed line") for words in found["seen"])
     return found["seen"]
 
+
+# Games that share a curve, and games whose curves end close together.
+BETS = {"A": (1, 18), "B": (2, 12), "C": (8, 4), "D": (35, 1)}
+ROULETTE = [f"game {g}\nalways: win {n} at {k}/38, else lose 1" for g, (n, k) in BETS.items()]
+assert set(BETS) <= set(check("\n".join(ROULETTE), turns=40, length=1))
+
+PARRONDO = """
+game A
+  always: win 1 at 49.5%, else lose 1
+game B
+  if fortune mod 3 = 0: win 1 at 9.5%, else lose 1
+  otherwise: win 1 at 74.5%, else lose 1
+"""
+check(PARRONDO, turns=200, length=5)
 
 CAPITALS = "WHEN THE WHEEL SHOWS A NUMBER WE NAMED, WE WIN MUCH MORE MONEY"
 DESCRIPTIONS = [CAPITALS, "an ordinary one " * 9, "W" * 60, "Ж" * 60, "運" * 60, "🎲" * 60]
