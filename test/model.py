@@ -210,3 +210,20 @@ def rutted(seed):
         for name in "QP"
     }
     return Lesson(f"ruts from {seed}", -divisor, games, luck.randint(1, 4), 4, seed)
+
+
+# Up to 26 games of a few kinds, whose curves coincide, run close together or keep crossing.
+def crowded(seed):
+    luck = random.Random(seed)
+    kinds = luck.sample([
+        [coin("1/2")],
+        [coin("49.9%")],
+        [coin("45%")],
+        [coin("1")],
+        [coin("0")],
+        [coin("0", JUST_WON, loss=2), coin("1", gain=2)],
+        [coin("1", JUST_LOST), coin("0")],
+        PARRONDO_GAMES["B"],
+    ], luck.randint(1, 6))
+    games = {name: luck.choice(kinds) for name in ascii_uppercase[:26 - seed]}
+    return Lesson(f"a crowd from {seed}", 0, games, luck.randint(1, 5), 1 + (len(games) < 9), seed)

@@ -4,8 +4,8 @@ import os
 import subprocess
 import sys
 from collections import Counter
-from itertools import islice
-from math import gcd
+from itertools import islice, permutations
+from math import dist, gcd
 
 sys.dont_write_bytecode = True
 import model
@@ -198,6 +198,54 @@ def check_chart_key(chart, cards):
         assert fitting == [card], [other.name for other in fitting]
 
 
+# How near a dot, a letter or a line comes to a point.
+def distance(shape, point):
+    (x, y), (to_x, to_y) = shape.at, shape.to or shape.at
+    along = (point[0] - x) * (to_x - x) + (point[1] - y) * (to_y - y)
+    along = min(max(along / (dist((x, y), (to_x, to_y)) ** 2 or 1), 0), 1)
+    return dist(point, (x + along * (to_x - x), y + along * (to_y - y))) - shape.radius
+
+
+# Each game's letter is on a disc of its color, which is inside the card and which nothing touches.
+# It's at the end of its curve, or a line of that color joins them. Returns the heights of both.
+def check_letters(chart, lesson, moment):
+    drawn = [shape for dot in chart.dots for shape in viewer.shapes(dot, moment)]
+    letters = [shape for shape in drawn if shape.tag == "text"]
+    assert [letter.words for letter in letters] == list(lesson.games)
+
+    heights = []
+    for letter, dot, color in zip(letters, chart.dots, chart.colors):
+        disc = drawn[drawn.index(letter) - 1]
+        assert (disc.tag, disc.at, disc.color) == ("circle", letter.at, color) and disc.radius >= 7
+        for at, origin, size in zip(disc.at, chart.origin, chart.card_size):
+            assert disc.radius <= origin + at <= size - disc.radius, letter
+
+        end = viewer.value(dot, "transform", moment)
+        touching = [
+            shape for shape in drawn
+            if shape is not disc and shape is not letter
+            and distance(shape, disc.at) < disc.radius + 0.3
+        ]
+        if is_at(disc.at, *end):
+            assert not touching, (letter, touching)
+        else:
+            [line] = touching
+            assert (line.tag, line.color) == ("line", color) and is_at(line.at, *end)
+        heights.append((end[1], disc.at[1]))
+    return heights
+
+
+# The letters are clear while the water pours, too. At rest, they're in the order of their curves.
+def check_all_letters(chart, lesson, card):
+    for begins, ends in map(viewer.lifetime, card.pours):
+        for along in [0.1, 0.3, 0.45, 0.6, 0.8]:
+            check_letters(chart, lesson, begins + along * (ends - begins))
+    for moment in {moment for moment, _, _ in moments_at_rest(card)}:
+        heights = check_letters(chart, lesson, moment)
+        for (end, letter), (lower_end, other) in permutations(heights, 2):
+            assert letter < other or end > lower_end - 0.07
+
+
 def check_ranking(picture, lesson, search):
     *_, side, _ = picture.findall("g")
     title, note, *cells = map(viewer.words, side.findall("g")[-1].iter("text"))
@@ -242,6 +290,7 @@ def check_picture(picture, lesson, search, players):
 
     check_chart(viewer.Chart(picture), lesson, search, moments_at_rest(card))
     check_chart_key(viewer.Chart(picture), viewer.cards(picture))
+    check_all_letters(viewer.Chart(picture), lesson, card)
     check_ranking(picture, lesson, search)
 
 
@@ -304,3 +353,4 @@ if __name__ == "__main__":
     check_all([model.PARRONDO, *model.HANDMADE, *map(model.generated, range(80))])
     check_all([model.PARRONDO, *model.HANDMADE, *map(model.rutted, range(40))], "--long-run")
     check_all([model.generated(seed, may_compare=False) for seed in range(60)], "--long-run")
+    check_all(map(model.crowded, range(26)), "--long-run")

@@ -2,6 +2,7 @@
 # against its own axes. A moment is a share of the whole loop, and STILL is without animation.
 import re
 from bisect import bisect_right
+from collections import namedtuple
 from functools import cache
 from xml.etree import ElementTree
 
@@ -139,6 +140,24 @@ class Axes:
         return -float(chance) / self.ceiling * self.height
 
 
+# A line goes from `at` to `to`.
+Shape = namedtuple("Shape", "tag at to radius color words")
+
+
+# What a group draws at a moment, from the bottom layer up.
+def shapes(group, moment, origin=(0, 0)):
+    x, y = (a + b for a, b in zip(origin, value(group, "transform", moment)))
+    for part in group:
+        to = None
+        if part.tag == "line":
+            to = x + value(part, "x2", moment)[0], y + value(part, "y2", moment)[0]
+        if part.tag == "g":
+            yield from shapes(part, moment, (x, y))
+        elif part.tag in ("circle", "line", "text"):
+            color = part.get("stroke") or part.get("fill")
+            yield Shape(part.tag, (x, y), to, float(part.get("r", 0)), color, words(part))
+
+
 # The plot of expected gains, whose curves are in the same order as the cards.
 class Chart:
     def __init__(self, picture):
@@ -146,6 +165,9 @@ class Chart:
         curves, *self.dots = plot.findall("g")
         self.curves = [numbers(curve.get("d")) for curve in curves]
         self.colors = [curve.get("stroke") for curve in curves]
+        card = picture.find(".//g[@class='curves']/../../rect")
+        self.origin = numbers(plot.get("transform"))
+        self.card_size = float(card.get("width")), float(card.get("height"))
         self.revealed = plot.find("clipPath/rect")
         self.width = float(self.revealed.get("width"))
 
