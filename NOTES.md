@@ -20,6 +20,7 @@ None.
 10. After every turn, the duck in the picture has the fortune that `--exact` marks as the player's.
 11. A file that isn't a picture never loses its contents, and a refused run creates or changes no
     file.
+12. The chart names every game, and its curves are at their true values.
 
 ## Other rules
 - An order wins if its expected fortune ends above the start, and loses if it ends below.
@@ -43,7 +44,9 @@ None.
   count. The message names the first such tank, and its first such turn.
 - The tanks share their columns, but each has its own vertical scale. If over 96 columns would be
   needed, each holds several fortunes. Jets that are too thin to see aren't drawn.
-- Colors repeat after five games, so a game's curve in the chart also carries its letter.
+- Colors repeat after five games, so a thin line ties each game's curve in the chart to its letter.
+  The letters travel ahead of the curves, in the same sequence from the top, and never overlap. The
+  chart is taller for over 20 games. Games that share a whole curve color it in stripes.
 - The picture shows up to 60 characters of a description, or 30 wide ones such as Chinese. It's cut
   off sooner if it would reach the numbers beside it.
 - `--out` is checked after every other refusal that comes before the search, and again on saving.

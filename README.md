@@ -166,7 +166,9 @@ at the file's text and end at exact fractions, before those become text or the p
   then plays the SVG, and after every turn measures the water, the jets, the duck, the wedge and the
   chart against the picture's own axes. Some of the lessons have several fortunes to a column.
   test/duck.py does the same for over a hundred runs with `--duck`, including very rare ones.
+- That every game's letter in the chart is in the clear and tied to its curve, for up to 26 games,
+  both during and after each turn.
 - That the animation runs in a browser, with no words written over others. test/browser.py needs
   `chromium` on the PATH, and no other browser is tried.
 
-The motion within a turn or a zoom has only a few spot checks.
+Other motion within a turn or a zoom has only a few spot checks.

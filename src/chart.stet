@@ -5,16 +5,26 @@ import ./film { Film }
 import ./lessons { Lesson }
 import ./orders { Order }
 import ./palette { Color }
+import ./spacing
 import ./staging { Staging }
 import ./tank { settled }
 
-pub const width = 296.0
-pub const height = 310.0
+const width = 260.0
+
+// The games' letters are in a column, this far ahead of the curves.
+const letter_lead = 42.0
+const letter_radius = 7.0
+const letter_pitch = 16
+
+const stripe_length = 9
+
+// The plot is taller if the letters need it to be.
+pub fn height_for(lesson: Lesson) -> Int { max(310, letter_pitch * (lesson.games.size - 1)) }
 
 // The gains from `low` to `high` steps, with a line at each step.
-type Axis { low: Int, high: Int, step: F64, places: Size }
+type Axis { low: Int, high: Int, step: F64, places: Size, height: F64 }
 
-fn Axis.covering(gains: [F64]) -> Axis {
+fn Axis.covering(gains: [F64], height: F64) -> Axis {
   var lowest = 0.0, highest = 0.0
   for gain in gains { (lowest, highest) = (min(lowest, gain), max(highest, gain)) }
 
@@ -28,15 +38,15 @@ fn Axis.covering(gains: [F64]) -> Axis {
   step = unit * F64(staging.round_number(whole(((highest - lowest) / unit / 6.0).ceil())))
   (low, high) = (whole((lowest / step).floor()), whole((highest / step).ceil()))
   if low == high {
-    Axis { low: -1, high: 1, step: 1.0, places }
+    Axis { low: -1, high: 1, step: 1.0, places, height }
   } else {
-    Axis { low, high, step, places }
+    Axis { low, high, step, places, height }
   }
 }
 
 fn whole(steps: F64) -> Int { steps.to_int() else panic("an axis has only a few steps") }
 
-fn Axis.y(self, gain: F64) -> F64 { (F64(@high) - gain / @step) / F64(@high - @low) * height }
+fn Axis.y(self, gain: F64) -> F64 { (F64(@high) - gain / @step) / F64(@high - @low) * @height }
 
 fn gains(film: Film, start: Int) -> List<F64> {
   film.frames.map(frame => frame.expected.minus(start).to_float())
@@ -44,19 +54,33 @@ fn gains(film: Film, start: Int) -> List<F64> {
 
 fn x_of(turn: Int, plan: Staging) -> F64 { F64(turn) / F64(plan.turns) * width }
 
+// `ys` has the curve's place after each turn, from the start.
+type Curve { order: Order, color: Color, ys: List<F64> }
+
 pub fn draw(lesson: Lesson, films: [Film], best: Order, plan: Staging) -> Html {
-  start = lesson.start
-  axis = Axis.covering(films.flat_map(film => gains(film, start)))
-  curves = films.map(film => curve(gains(film, start), palette.of(film.order, best), axis, plan))
-  dots = films.map(film => dot(gains(film, start), badge(lesson, film.order, best), axis, plan))
+  (start, height) = (lesson.start, F64(height_for(lesson)))
+  axis = Axis.covering(films.flat_map(film => gains(film, start)), height)
+  curves = films.map(film => {
+    ys = gains(film, start).map(gain => axis.y(gain))
+    Curve { order: film.order, color: palette.of(film.order, best), ys }
+  })
+
+  (alone, mixed) =
+    (curves.filter(curve => curve.order.size == 1), curves.filter(curve => curve.order.size > 1))
+  offsets = letter_offsets(alone, height, plan)
+  letters = List.filled_by(
+    alone.size,
+    at => alone[at].carry(letter(lesson, alone[at], offsets[at], plan), plan),
+  )
+  dots = mixed.map(curve => curve.carry(mixed_dot(curve.color), plan))
   revealed = progress_track(plan, turn => [x_of(turn, plan)])
   """
     {grid_lines(axis)}
     <text class="tick" y="{height + 20.0}">start</text>
     <text class="tick" x="{width}" y="{height + 20.0}" text-anchor="end">turn {plan.turns}</text>
     <clipPath id="revealed"><rect y="-10" width="{width}" height="{height + 20.0}">{revealed.animate("width")}</rect></clipPath>
-    <g class="curves" clip-path="url(#revealed)">{curves}</g>
-    {dots}
+    <g class="curves" clip-path="url(#revealed)">{strokes(curves, plan)}</g>
+    {letters}{dots}
     """
 }
 
@@ -82,36 +106,89 @@ fn label(gain: F64, places: Size) -> Text {
   "{sign}{number(gain, places)}"
 }
 
-// A leader that overtakes the best order may play just the same games for the turns that are shown.
-// So its curve is dashed and its dot is a ring, which hide nothing beneath them.
-fn curve(gains_by_turn: [F64], color: Color, axis: Axis, plan: Staging) -> Html {
-  points = List.filled_by(gains_by_turn.size, turn => {
-    "{number(x_of(turn, plan))} {number(axis.y(gains_by_turn[turn]))}"
+fn Curve.path(self, plan: Staging) -> Text {
+  points = List.filled_by(@ys.size, turn => "{number(x_of(turn, plan))} {number(@ys[turn])}")
+  "M{points.join("L")}"
+}
+
+// Games that share a whole curve take turns to color it. A leader that overtakes the best order may
+// play just the same games for the turns that are shown, so its curve is always dashed.
+fn strokes(curves: [Curve], plan: Staging) -> List<Html> {
+  paths = curves.map(curve => curve.path(plan))
+  List.filled_by(curves.size, at => {
+    (color, path) = (curves[at].color, paths[at])
+    (beneath, sharing) =
+      (paths[..at].count(other => other == path), paths.count(other => other == path))
+    stroke: Html = if color == :gold {
+      "<path stroke='{color.main}' stroke-dasharray='7 6' d='{path}'/>"
+    } else if beneath > 0 {
+      "<path stroke='{color.main}' stroke-dasharray='{stripe_length} {stripe_length * (sharing - 1)}' stroke-dashoffset='{stripe_length * (sharing - beneath)}' d='{path}'/>"
+    } else {
+      "<path stroke='{color.main}' d='{path}'/>"
+    }
+
+    stroke
   })
-
-  path = "M{points.join("L")}"
-  if color == :gold {
-    return "<path stroke='{color.main}' stroke-dasharray='7 6' d='{path}'/>"
-  }
-
-  "<path stroke='{color.main}' d='{path}'/>"
 }
 
-fn dot(gains_by_turn: [F64], shape: Html, axis: Axis, plan: Staging) -> Html {
-  track = progress_track(plan, turn => [x_of(turn, plan), axis.y(gains_by_turn[turn])])
-  track.transform("translate", shape)
+// Moves a shape along with the end of the curve.
+fn Curve.carry(self, shape: Html, plan: Staging) -> Html {
+  progress_track(plan, turn => [x_of(turn, plan), @ys[turn]]).transform("translate", shape)
 }
 
-// Games may share a color, so each has its letter too. A mixed order's color is its own.
-fn badge(lesson: Lesson, order: Order, best: Order) -> Html {
-  color = palette.of(order, best)
+// A mixed order's color is its own. A leader's dot is a ring, which hides nothing beneath it.
+fn mixed_dot(color: Color) -> Html {
   if color == :gold {
     return "<circle r='8' fill='none' stroke='{color.main}' stroke-width='2'/>"
   }
 
-  disc: Html = "<circle r='7' fill='{color.main}'/>"
-  [game] = order else return disc
-  "{disc}<text class='badge' y='3.6' text-anchor='middle'>{lesson.games[game].name}</text>"
+  "<circle r='7' fill='{color.main}'/>"
+}
+
+// How far a letter is below the end of its curve, at a time.
+type Offset { time: F64, below: F64 }
+
+// Games may share a color or a curve, so each has its letter, which a thin line ties to its dot.
+fn letter(lesson: Lesson, curve: Curve, offsets: [Offset], plan: Staging) -> Html {
+  var tip = Track.new(plan.duration), place = Track.new(plan.duration)
+  for offset in offsets {
+    tip.add(offset.time, [offset.below])
+    place.add(offset.time, [letter_lead, offset.below])
+  }
+
+  (color, name) = (curve.color.main, lesson.games[curve.order[0]].name)
+  badge: Html = "<circle r='{letter_radius}' fill='{color}'/><text class='badge' y='3.6' text-anchor='middle'>{name}</text>"
+  """
+    <circle r="3" fill="{color}"/><line class="tie" stroke="{color}" x2="{letter_lead - letter_radius}" y2="{tip.final_value()}">{tip.animate("y2")}</line>{place.transform("translate", badge)}
+    """
+}
+
+// Keeps each curve's letter clear of the others at all times. So when curves cross, their letters
+// don't slide past each other, but change places at once, halfway through the turn.
+fn letter_offsets(curves: [Curve], height: F64, plan: Staging) -> List<List<Offset>> {
+  var offsets = List.filled(curves.size, List<Offset>())
+  var before = List.filled_by(curves.size, at => at).sorted_by(at => curves[at].ys[1])
+  for scene in plan.scenes {
+    for turn in scene.turns.low..=scene.turns.high {
+      after = before.sorted_by(at => curves[at].ys[turn])
+      for (along, has_crossed) in [(0.0, false), (0.5, false), (0.5, true), (1.0, true)] {
+        if along == 0.5 and after == before { continue }
+        from_top = if has_crossed { after } else { before }
+        ends =
+          from_top.map(at => (1.0 - along) * curves[at].ys[turn - 1] + along * curves[at].ys[turn])
+        for rank, y in spacing.spread(ends, F64(letter_pitch), height) {
+          offsets[from_top[rank]].push(Offset {
+            time: scene.time(turn, along * settled),
+            below: y - ends[rank],
+          })
+        }
+      }
+
+      before = after
+    }
+  }
+
+  offsets
 }
 
 // Moves from each turn's value to the next while the water pours.

@@ -1,7 +1,7 @@
 import ./tosses { Tosses }
 
 fn labels(gains_seen: [F64]) -> Text {
-  axis = Axis.covering(gains_seen)
+  axis = Axis.covering(gains_seen, 310.0)
   List
     .filled_by(axis.high - axis.low + 1, at => label(F64(axis.low + at) * axis.step, axis.places))
     .join(" ")
@@ -14,15 +14,15 @@ expect labels([0.0]) == "-1 0 +1"
 
 test "every gain is inside the plot" (a: Int, b: Int, divisor: u32) {
   seen: List<F64> = [F64(a) / (F64(divisor) + 1.0), F64(b) / (F64(divisor) + 1.0)]
-  axis = Axis.covering(seen)
+  axis = Axis.covering(seen, 310.0)
   expect axis.high - axis.low <= 8
-  expect seen.all(gain => -0.001 < axis.y(gain) < height + 0.001)
+  expect seen.all(gain => -0.001 < axis.y(gain) < 310.001)
 }
 
 test "a curve shows the gain since the start" {
   lesson = lessons.parse("start 50\ngame A\nalways: lose 1")
   films = [film.record(lesson, [0], 2, Tosses { seed: 1 })]
-  expect draw(lesson, films, [0], staging.plan(films)).text().contains("d='M0 0L148 155L296 310'")
+  expect draw(lesson, films, [0], staging.plan(films)).text().contains("d='M0 0L130 155L260 310'")
 }
 
 test "the first and sixth games don't look alike" {
@@ -42,4 +42,18 @@ test "a leader doesn't hide a best order whose curve is the same" {
   films = orders.map(order => film.record(lesson, order, 2, Tosses { seed: 1 }))
   drawn = draw(lesson, films, [0, 1], staging.plan(films)).text()
   expect drawn.count("stroke-dasharray") == 1 and drawn.count("fill='none'") == 1
+}
+
+test "games that share a curve each color a stripe of it" {
+  lesson = lessons.parse("ABC".char_list().map(name => "game {name}\nalways: lose 1\n").join(""))
+  films = List.filled_by(3, game => film.record(lesson, [game], 2, Tosses { seed: 1 }))
+  expect draw(lesson, films, [0], staging.plan(films))
+    .text()
+    .contains(
+      each(
+        "stroke='#45a5ff' d=",
+        "stroke='#b08aff' stroke-dasharray='9 18' stroke-dashoffset='18' d=",
+        "stroke='#ff86a6' stroke-dasharray='9 18' stroke-dashoffset='9' d=",
+      )
+    )
 }

@@ -26,7 +26,7 @@ const margin = 20
 const gap = 10
 const card_width = 850
 const side_width = picture_width - 2 * margin - card_width - gap
-const chart_card_height = 430
+const around_chart = 120
 const ranking_row_height = 26
 const ranking_letter_width = 15
 
@@ -137,6 +137,7 @@ fn card(
 }
 
 fn side_cards(lesson: Lesson, found: Search, films: [Film], plan: Staging, height: Int) -> Html {
+  chart_card_height = chart.height_for(lesson) + around_chart
   ranking_height = height - chart_card_height - gap
   """
     <rect class="card" width="{side_width}" height="{chart_card_height}" rx="12"/>

@@ -13,4 +13,5 @@
   .start { stroke: #fff; stroke-opacity: 0.45; stroke-dasharray: 3 4; fill: none }
   .playing { fill: #fff; fill-opacity: 0.1; stroke: #fff; stroke-opacity: 0.6 }
   .curves { fill: none; stroke-width: 2.2; stroke-linejoin: round }
+  .tie { stroke-width: 1; stroke-opacity: 0.75 }
 </style>
