@@ -45,7 +45,7 @@ None.
 - The tanks share their columns, but each has its own vertical scale. If over 96 columns would be
   needed, each holds several fortunes. Jets that are too thin to see aren't drawn.
 - Colors repeat after five games, so a thin line ties each game's curve in the chart to its letter.
-  The letters travel ahead of the curves, in the same sequence from the top, and never overlap. The
+  The letters travel just ahead of the curves, are stacked as the curves are, and never overlap. The
   chart is taller for over 20 games. Games that share a whole curve color it in stripes.
 - The picture shows up to 60 characters of a description, or 30 wide ones such as Chinese. It's cut
   off sooner if it would reach the numbers beside it.
@@ -53,8 +53,8 @@ None.
 - The picture is saved after the search and before the report. So after a fault that shows only on
   saving, such as a full disk or a read-only folder, no result is printed.
 - A file that can't be read isn't known to be a picture, so it isn't replaced.
-- With `>> log`, `--out /dev/stdout` or a link adds the picture to the log. `--out log` would replace
-  the log, so it's refused like any other file.
+- With `>> log`, an `--out` of `/dev/stdout`, or of a link to the log, adds the picture to the log.
+  `--out log` would replace it, and so is refused like any other file.
 - Orders with the same long-run gain keep the sequence of the ranking by expected fortune, so the
   best order leads unless another has a higher gain.
 - The list of leaders leaves out repetitions, and any rotation of a higher-placed order with exactly

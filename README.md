@@ -114,8 +114,8 @@ The claims measure the program against two definitions that it never runs. src/n
 what a file of games means, and src/paths.stet lists every way that an order's turns could go.
 
 - If a file is accepted, the games are the ones that it spells: the same start, the same rules in
-  the same order, and exactly the conditions, stakes and chances that were written. None of its
-  descriptions begins with `if`, `always` or `otherwise` and has a colon, as a rule does.
+  the same order, and exactly the conditions, stakes and chances that were written. No game's first
+  line hides a rule, by going on with the word `if`, `always` or `otherwise` and then a colon.
 - A turn uses the first rule that fits the player's fortune and last result.
 - After every turn, the table of fortunes has each possible fortune once, in order, and no other.
   Each has exactly the probability that comes of playing the order's games in turn from the start,
@@ -131,6 +131,8 @@ what a file of games means, and src/paths.stet lists every way that an order's t
 - The letters change no table of fortunes, and no expected fortune.
 - No order that's tried has a higher long-run gain than the leader, which is one of them. The next
   section says how those gains are known to be right.
+- No search begins until a check of the output has passed, and the picture's file is checked again
+  when it's saved. What that check refuses is only tested.
 
 The proofs cover runs that finish, and don't rule out a crash or running out of memory. They begin
 at the file's text and end at exact fractions, before those become text or the picture's floats.
@@ -152,6 +154,7 @@ at the file's text and end at exact fractions, before those become text or the p
 
 ## What's only tested
 - That a valid file is accepted, which mistakes are refused, the options, and reading and saving.
+- That the search is quick for a file that `--long-run` would accept, whatever its prizes.
 - Ties between orders of one length, and the choice of verdict.
 - That the ranking runs from best to worst, and begins with the order that's called best.
 - That each share is the limit for its own rule, the list of leaders and its ties, and which files
@@ -161,7 +164,7 @@ at the file's text and end at exact fractions, before those become text or the p
 - That the letters leave the rankings and long-run gains alone. The code for those never sees them.
 - That a seed always gives the same player, and that outcomes come up as often as they should.
 - Writing the numbers out, and all of the picture. test/reference.py, which needs Python 3.10 or
-  later, runs the built program on about two hundred lessons, half of them with `--long-run`, and
+  later, runs the built program on over two hundred lessons, half of them with `--long-run`, and
   compares it with a model that uses Python's fractions. It checks everything that's printed. It
   then plays the SVG, and after every turn measures the water, the jets, the duck, the wedge and the
   chart against the picture's own axes. Some of the lessons have several fortunes to a column.
