@@ -65,13 +65,13 @@ pub fn draw(lesson: Lesson, films: [Film], best: Order, plan: Staging) -> Html {
     Curve { order: film.order, color: palette.of(film.order, best), ys }
   })
 
-  (alone, mixed) =
-    (curves.filter(curve => curve.order.size == 1), curves.filter(curve => curve.order.size > 1))
+  alone = curves.filter(curve => curve.order.size == 1)
+  mixed = curves.filter(curve => curve.order.size > 1)
   offsets = letter_offsets(alone, height, plan)
-  letters = List.filled_by(
-    alone.size,
-    at => alone[at].carry(letter(lesson, alone[at], offsets[at], plan), plan),
-  )
+  letters = List.filled_by(alone.size, at => {
+    alone[at].carry(letter(lesson, alone[at], offsets[at], plan), plan)
+  })
+
   dots = mixed.map(curve => curve.carry(mixed_dot(curve.color), plan))
   revealed = progress_track(plan, turn => [x_of(turn, plan)])
   """
@@ -117,8 +117,8 @@ fn strokes(curves: [Curve], plan: Staging) -> List<Html> {
   paths = curves.map(curve => curve.path(plan))
   List.filled_by(curves.size, at => {
     (color, path) = (curves[at].color, paths[at])
-    (beneath, sharing) =
-      (paths[..at].count(other => other == path), paths.count(other => other == path))
+    beneath = paths[..at].count(other => other == path)
+    sharing = paths.count(other => other == path)
     stroke: Html = if color == :gold {
       "<path stroke='{color.main}' stroke-dasharray='7 6' d='{path}'/>"
     } else if beneath > 0 {

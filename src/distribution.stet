@@ -319,6 +319,8 @@ pub spec fn all_taken(entries: [MapEntry<State, Nat>], game: Game, modulus: Modu
   })
 }
 
+// The weighted amount that folding takes off after these outcomes. It's opaque because the proof of
+// `merging.same_sums` gets lost in its products.
 pub spec fn taken_by(outcomes: [Outcome], fortune: Int, modulus: Modulus) -> Int {
   opaque
 

@@ -3,7 +3,7 @@
 import ./distribution { Distribution, all_taken, excess, folded_inflow, folded_toward, taken_by }
 import ./games { Game, Outcome, State, odds, weight_of }
 import ./merging { merges, same_sums }
-import ./paths { Path, branches, one_turn_later, result_of, total_weight, weight_ending }
+import ./paths { Path, one_turn_later, result_of, total_weight, weight_ending }
 import ./remainders { Modulus, go_by }
 
 // The same paths, with only the remainders of their fortunes.
