@@ -1,8 +1,7 @@
 // The exact probability of every state that a player could be in, and how a turn changes it.
 import big { Integer, Nat }
 import ./fraction { Fraction }
-import ./games { Game, Outcome, State, last_result, weight_of }
-import ./remainders { Modulus }
+import ./games { Game, Outcome, State, weight_of }
 
 // A state's probability is its weight divided by `whole`.
 pub type Distribution { pub readonly weights: Map<State, Nat>, pub readonly whole: Nat }
@@ -96,99 +95,23 @@ fn gather(streams: [Stream]) -> Map<State, Nat> {
   weights
 }
 
-// Like `after`, but keeps only the remainder of each fortune, so there are few states whatever the
-// prizes are. Also returns the expected amount that this takes off, times the new `whole`.
-pub fn Distribution.remainders_after(
-  self,
-  game: Game,
-  modulus: Modulus,
-) -> (Distribution, Integer) {
-  claim result.0.whole.value() == @whole.value() * game.whole.value()
-  claim every target: State {
-    weight_at(result.0.weights, target)
-      == folded_inflow(@weights.entry_list(), game, modulus, target)
-  }
-
-  claim result.1.value() == all_taken(@weights.entry_list(), game, modulus)
-
-  entries = @weights.entry_list()
-  var weights = Map<State, Nat>(), taken = Integer.from_int(0)
-  for at, entry in entries {
-    invariant every _, weight in weights { weight.value() > 0 }
-    invariant weights.values().sum(weight => weight.value())
-      == entries[..at].sum(each => each.value.value()) * game.whole.value()
-    invariant every target: State {
-      weight_at(weights, target) == folded_inflow(entries[..at], game, modulus, target)
-    }
-
-    invariant taken.value() == all_taken(entries[..at], game, modulus)
-
-    pour(entry.key, entry.value, game.outcomes(entry.key), modulus, edit weights, edit taken)
-  }
-
-  (Distribution { weights, whole: @whole.mul(game.whole) }, taken)
-}
-
-// Splits one state's weight among the remainders that its outcomes lead to.
-fn pour(
-  from: State,
-  weight: Nat,
-  outcomes: [Outcome],
-  modulus: Modulus,
-  edit weights: Map<State, Nat>,
-  edit taken: Integer,
-) {
-  proved require weight.value() > 0, every _, each in weights { each.value() > 0 }
-  claim every _, each in weights { each.value() > 0 }
-  claim weights.values().sum(each => each.value())
-    == (old weights).values().sum(each => each.value()) + weight.value() * weight_of(outcomes)
-  claim every target: State {
-    weight_at(weights, target)
-      == weight_at(old weights, target)
-        + weight.value() * folded_toward(outcomes, from.fortune, modulus, target)
-  }
-
-  claim taken.value()
-    == (old taken).value() + weight.value() * taken_by(outcomes, from.fortune, modulus)
-
-  for at, outcome in outcomes {
-    invariant weights.values().sum(each => each.value())
-      == (old weights).values().sum(each => each.value())
-        + weight.value() * weight_of(outcomes[..at])
-    invariant every target: State {
-      weight_at(weights, target)
-        == weight_at(old weights, target)
-          + weight.value() * folded_toward(outcomes[..at], from.fortune, modulus, target)
-    }
-
-    invariant taken.value()
-      == (old taken).value() + weight.value() * taken_by(outcomes[..at], from.fortune, modulus)
-
-    prove taken_by(outcomes[..at + 1], from.fortune, modulus)
-      == taken_by(outcomes[..at], from.fortune, modulus)
-        + outcome.weight.value() * excess(from.fortune + outcome.change, modulus)
-    if outcome.weight.is_zero() { continue }
-    (to, flow) = (from.after(outcome.change), weight.mul(outcome.weight))
-    left = to.fortune.floor_mod(modulus)
-    edit total = weights.get_or_insert(State { ..to, fortune: left }, Nat.zero())
-    total = total.add(flow)
-    if left != to.fortune {
-      taken = taken.add(flow.to_integer().mul_int(to.fortune - left))
-    }
-  }
-}
-
 pub fn Distribution.expected_fortune(self) -> Fraction {
   claim result.denominator == @whole
   claim result.numerator.value()
     == @weights.entry_list().sum(entry => entry.key.fortune * entry.value.value())
 
+  Fraction { numerator: weighted_fortunes(@weights), denominator: @whole }
+}
+
+pub fn weighted_fortunes(weights: Map<State, Nat>) -> Integer {
+  claim result.value() == weights.entry_list().sum(entry => entry.key.fortune * entry.value.value())
+
   var total = Integer.from_int(0)
-  for state, weight in @weights {
+  for state, weight in weights {
     total = total.add(weight.to_integer().mul_int(state.fortune))
   }
 
-  Fraction { numerator: total, denominator: @whole }
+  total
 }
 
 // Returns each possible fortune with its probability, from the lowest fortune to the highest.
@@ -283,49 +206,3 @@ pub spec fn leads(outcome: Outcome, from: State, to: State) -> Bool {
     and (to.last == :won) == (outcome.change > 0)
     and (to.last == :lost) == (outcome.change < 0)
 }
-
-pub spec fn folded_inflow(
-  entries: [MapEntry<State, Nat>],
-  game: Game,
-  modulus: Modulus,
-  target: State,
-) -> Int {
-  entries.sum(entry => {
-    entry.value.value()
-      * folded_toward(game.outcomes(entry.key), entry.key.fortune, modulus, target)
-  })
-}
-
-// The weight of the outcomes that take this fortune to the target's remainder and last result.
-pub spec fn folded_toward(
-  outcomes: [Outcome],
-  fortune: Int,
-  modulus: Modulus,
-  target: State,
-) -> Int {
-  outcomes.sum(outcome => {
-    if target.fortune == (fortune + outcome.change).floor_mod(modulus)
-        and target.last == last_result(outcome.change) {
-      outcome.weight.value()
-    } else {
-      0
-    }
-  })
-}
-
-pub spec fn all_taken(entries: [MapEntry<State, Nat>], game: Game, modulus: Modulus) -> Int {
-  entries.sum(entry => {
-    entry.value.value() * taken_by(game.outcomes(entry.key), entry.key.fortune, modulus)
-  })
-}
-
-// The weighted amount that folding takes off after these outcomes. It's opaque because the proof of
-// `merging.same_sums` gets lost in its products.
-pub spec fn taken_by(outcomes: [Outcome], fortune: Int, modulus: Modulus) -> Int {
-  opaque
-
-  outcomes.sum(outcome => outcome.weight.value() * excess(fortune + outcome.change, modulus))
-}
-
-// All of a fortune but its remainder.
-pub spec fn excess(fortune: Int, modulus: Modulus) -> Int { fortune - fortune.floor_mod(modulus) }

@@ -1,18 +1,18 @@
 // Why a distribution, which merges the paths that end alike, loses nothing by doing so.
 import big { Nat }
-import ./distribution { Distribution, inflow, weight_at, weight_of_fortune, weight_toward }
+import ./distribution { inflow, weight_at, weight_of_fortune, weight_toward }
 import ./games { Game, LastResult, Outcome, State, odds }
 import ./paths {
   Path, branches, one_turn_later, result_of, total_weight, weight_ending, weight_holding,
 }
 
 // Whether each state has just the weight of the paths that end in it.
-pub spec fn merges(distribution: Distribution, paths: [Path]) -> Bool {
+pub spec fn merges(weights: Map<State, Nat>, paths: [Path]) -> Bool {
   (every path in paths {
     path.weight >= 0 and Int.min_value() <= path.fortune <= Int.max_value()
   })
     and every state: State {
-      weight_at(distribution.weights, state) == weight_ending(paths, state.fortune, state.last)
+      weight_at(weights, state) == weight_ending(paths, state.fortune, state.last)
     }
 }
 
@@ -30,18 +30,18 @@ spec fn contribution(
 }
 
 // Anything that depends only on the state has the same weighted sum either way.
-pub proof fn same_sums(distribution: Distribution, paths: [Path], f: fn(Int, LastResult) -> Int) {
-  require merges(distribution, paths)
-  claim distribution.weights.entry_list()
+pub proof fn same_sums(weights: Map<State, Nat>, paths: [Path], f: fn(Int, LastResult) -> Int) {
+  require merges(weights, paths)
+  claim weights.entry_list()
       .sum(entry => entry.value.value() * f(entry.key.fortune, entry.key.last))
     == paths.sum(path => path.weight * f(path.fortune, path.last))
 
-  entries = distribution.weights.entry_list()
+  entries = weights.entry_list()
   prove every entry in entries {
     entry.value.value() * f(entry.key.fortune, entry.key.last)
       == paths.sum(path => contribution(entry, path, f))
   } by {
-    prove weight_at(distribution.weights, entry.key) == entry.value.value()
+    prove weight_at(weights, entry.key) == entry.value.value()
     sum_scaled(
       paths,
       f(entry.key.fortune, entry.key.last),
@@ -58,7 +58,7 @@ pub proof fn same_sums(distribution: Distribution, paths: [Path], f: fn(Int, Las
     path.weight * f(path.fortune, path.last) == entries.sum(entry => contribution(entry, path, f))
   } by {
     state = State { fortune: path.fortune, last: path.last }
-    prove path.weight <= weight_at(distribution.weights, state)
+    prove path.weight <= weight_at(weights, state)
   }
 
   sum_by_rows_or_columns(
@@ -107,10 +107,10 @@ proof fn paths_flow_toward(paths: [Path], game: Game, target: State) {
 }
 
 // A turn sends the same weight to each state, whether or not the paths were merged before it.
-pub proof fn flows_like_paths(before: Distribution, paths: [Path], game: Game) {
+pub proof fn flows_like_paths(before: Map<State, Nat>, paths: [Path], game: Game) {
   require merges(before, paths)
   claim every target: State {
-    inflow(before.weights.entry_list(), game, target)
+    inflow(before.entry_list(), game, target)
       == weight_ending(one_turn_later(paths, game), target.fortune, target.last)
   } by {
     paths_flow_toward(paths, game, target)
@@ -122,21 +122,21 @@ pub proof fn flows_like_paths(before: Distribution, paths: [Path], game: Game) {
   }
 }
 
-pub proof fn averages_like_paths(distribution: Distribution, paths: [Path]) {
-  require merges(distribution, paths)
-  claim distribution.whole.value() == total_weight(paths)
-  claim distribution.weights.entry_list().sum(entry => entry.key.fortune * entry.value.value())
+pub proof fn averages_like_paths(weights: Map<State, Nat>, paths: [Path]) {
+  require merges(weights, paths)
+  claim weights.values().sum(weight => weight.value()) == total_weight(paths)
+  claim weights.entry_list().sum(entry => entry.key.fortune * entry.value.value())
     == paths.sum(path => path.weight * path.fortune)
 
-  same_sums(distribution, paths, (_, _) => 1)
-  same_sums(distribution, paths, (fortune, _) => fortune)
+  same_sums(weights, paths, (_, _) => 1)
+  same_sums(weights, paths, (fortune, _) => fortune)
 }
 
-pub proof fn holds_fortunes_like_paths(distribution: Distribution, paths: [Path]) {
-  require merges(distribution, paths)
+pub proof fn holds_fortunes_like_paths(weights: Map<State, Nat>, paths: [Path]) {
+  require merges(weights, paths)
   claim every wanted: Int {
-    weight_of_fortune(distribution.weights.entry_list(), wanted) == weight_holding(paths, wanted)
+    weight_of_fortune(weights.entry_list(), wanted) == weight_holding(paths, wanted)
   } by {
-    same_sums(distribution, paths, (fortune, _) => if fortune == wanted { 1 } else { 0 })
+    same_sums(weights, paths, (fortune, _) => if fortune == wanted { 1 } else { 0 })
   }
 }

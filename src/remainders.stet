@@ -1,4 +1,5 @@
-// The long run can be worked out exactly when all that the games see of a fortune is its remainder.
+// Finds whether all that the games see of a fortune is its remainder, and by what modulus. If so,
+// the quick search can judge their orders, and their long run can be worked out exactly.
 import ./games { Condition, Game, LastResult, fits, is_met, odds }
 
 pub const max_modulus = 60

@@ -1,14 +1,13 @@
 // Tries every short order of a lesson's games, to find the one with the highest expected fortune.
-import big { Integer }
 import ./distribution { Distribution }
-import ./folding { folded, total_excess }
 import ./fraction { Fraction, at_most, at_most_is_transitive }
 import ./games { Turns }
 import ./lessons { Lesson }
 import ./merging { merges }
 import ./orders { Order, is_order }
 import ./paths { is_average, paths_after }
-import ./remainders { Modulus, go_by }
+import ./quick_search
+import ./remainders { Modulus }
 
 // What counts as a short search. Every trial is kept, so a much larger one would fill the memory.
 pub type MaxLength = Int where 1 <= it <= 20
@@ -31,60 +30,22 @@ pub type Search { pub readonly trials: List<Trial>, pub readonly best: Trial }
   claim @trials.has(@best)
   claim every trial in @trials { at_most(trial.expected, @best.expected) }
 
+// Keeps every possible fortune, so it suits any games.
 pub fn expected_fortune(lesson: Lesson, order: Order, turns: Turns) -> Fraction {
   proved require is_order(order, lesson.games.size)
   claim is_average(result, paths_after(lesson, order, turns))
 
   var distribution = Distribution.certain(lesson.start)
   for played in 0..turns {
-    invariant merges(distribution, paths_after(lesson, order, played))
+    invariant merges(distribution.weights, paths_after(lesson, order, played))
 
     game = orders.next_game(lesson.games, order, played)
-    proof merging.flows_like_paths(distribution, paths_after(lesson, order, played), game)
+    proof merging.flows_like_paths(distribution.weights, paths_after(lesson, order, played), game)
     distribution = distribution.after(game)
   }
 
-  proof merging.averages_like_paths(distribution, paths_after(lesson, order, turns))
+  proof merging.averages_like_paths(distribution.weights, paths_after(lesson, order, turns))
   distribution.expected_fortune()
-}
-
-// Gives the same answer for games that see only a fortune's remainder. The rest of each fortune is
-// set aside, and just its average is kept, so it doesn't matter how many fortunes are possible.
-fn expected_by_remainders(
-  lesson: Lesson,
-  order: Order,
-  turns: Turns,
-  modulus: Modulus,
-) -> Fraction {
-  proved require is_order(order, lesson.games.size), go_by(lesson.games, modulus)
-  claim is_average(result, paths_after(lesson, order, turns))
-
-  left = lesson.start.floor_mod(modulus)
-  var distribution = Distribution.certain(left), set_aside = Integer.from_int(lesson.start - left)
-  for played in 0..turns {
-    invariant merges(distribution, folded(paths_after(lesson, order, played), modulus))
-    invariant set_aside.value() == total_excess(paths_after(lesson, order, played), modulus)
-
-    game = orders.next_game(lesson.games, order, played)
-    proof folding.flows_like_paths(
-      distribution,
-      paths_after(lesson, order, played),
-      lesson.games,
-      game,
-      modulus,
-    )
-    (next, taken) = distribution.remainders_after(game, modulus)
-    set_aside = set_aside.mul(game.whole.to_integer()).add(taken)
-    distribution = next
-  }
-
-  proof merging.averages_like_paths(
-    distribution,
-    folded(paths_after(lesson, order, turns), modulus),
-  )
-  proof folding.loses_only_the_excess(paths_after(lesson, order, turns), modulus)
-  kept = distribution.expected_fortune()
-  Fraction { ..kept, numerator: kept.numerator.add(set_aside) }
 }
 
 // A tie goes to the order that's tried first, so the best is never a repetition of a shorter one.
@@ -110,7 +71,7 @@ pub fn run(lesson: Lesson, turns: Turns, max_length: MaxLength) -> Search {
   modulus: Modulus? = remainders.modulus(lesson.games) catch _ { none }
   trials = orders.up_to(max_length, lesson.games.size).map(order => {
     expected = match modulus {
-      some(common) => expected_by_remainders(lesson, order, turns, common)
+      some(common) => quick_search.expected_fortune(lesson, order, turns, common)
       none => expected_fortune(lesson, order, turns)
     }
 

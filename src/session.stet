@@ -19,7 +19,7 @@ pub type Session {
   pub readonly given: List<LastResult>,
 }
   claim is_order(@order, @lesson.games.size)
-  claim merges(@distribution, paths_after(@lesson, @order, @turns_played))
+  claim merges(@distribution.weights, paths_after(@lesson, @order, @turns_played))
   // The player is never anywhere that the distribution calls impossible.
   claim weight_at(@distribution.weights, @player.state) > 0
 
@@ -50,7 +50,11 @@ pub fn Session.play(edit self) {
   }
 
   game = orders.next_game(@lesson.games, @order, @turns_played)
-  proof merging.flows_like_paths(@distribution, paths_after(@lesson, @order, @turns_played), game)
+  proof merging.flows_like_paths(
+    @distribution.weights,
+    paths_after(@lesson, @order, @turns_played),
+    game,
+  )
   spec (before, from) = (@distribution, @player.state)
   @distribution = @distribution.after(game)
   match @given.get(@turns_played) {
@@ -66,9 +70,12 @@ pub fn Session.fortunes(self) -> List<(Int, Fraction)> {
   claim is_table(result, paths_after(@lesson, @order, @turns_played))
   claim result.any(((fortune, _)) => fortune == @player.state.fortune)
 
-  proof merging.averages_like_paths(@distribution, paths_after(@lesson, @order, @turns_played))
+  proof merging.averages_like_paths(
+    @distribution.weights,
+    paths_after(@lesson, @order, @turns_played),
+  )
   proof merging.holds_fortunes_like_paths(
-    @distribution,
+    @distribution.weights,
     paths_after(@lesson, @order, @turns_played),
   )
   @distribution.fortunes()
@@ -77,7 +84,10 @@ pub fn Session.fortunes(self) -> List<(Int, Fraction)> {
 pub fn Session.expected_fortune(self) -> Fraction {
   claim is_average(result, paths_after(@lesson, @order, @turns_played))
 
-  proof merging.averages_like_paths(@distribution, paths_after(@lesson, @order, @turns_played))
+  proof merging.averages_like_paths(
+    @distribution.weights,
+    paths_after(@lesson, @order, @turns_played),
+  )
   @distribution.expected_fortune()
 }
 
