@@ -4,5 +4,5 @@ stet 55 sha384:26ddffcae810c9e652173bd82c143449b901fbec22662ef3d37be99e9c436ea6b
 limits src/main.stet
   may read args, /dev/stdout, /dev/stderr
   may edit $--out, chance.svg
-  only src/main may use files
+  only src/file_access may use files
   only src/animation may use markup.any_html

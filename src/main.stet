@@ -1,8 +1,9 @@
 // The command: reads the games, searches their orders, and writes what it found.
 import cli
-import file_details
 import io
 import system
+import ./failure { Failure }
+import ./file_access { Output }
 import ./games { Turns }
 import ./leaders { LongRun }
 import ./lessons { Lesson }
@@ -13,13 +14,12 @@ import ./search { MaxLength, Search }
 import ./tosses { Tosses, Unusable }
 
 const parrondo: Str = embed "../examples/parrondo.games"
-const picture_opening = "<svg"
 
-// Saving the picture is the only way that a file is changed. `check_folder` just opens a folder.
-claim never uses files except [files.read, check_folder, save_picture]
+// Saving the picture is the only way that a file is changed. The other call just opens a folder.
+claim never uses files except [files.read, file_access.check_folder_exists, Output.save]
 
 // No search is begun for a picture that has nowhere to go.
-claim before search.run(_, _, _) { check_out returned _ }
+claim before search.run(_, _, _) { Output.check returned _ }
 
 // Finds the best repeating order of the betting games in FILE, and animates it beside each game
 // alone. With no FILE, it plays Parrondo's games.
@@ -43,13 +43,14 @@ Options is cli.Cli {
   duck as "--duck RESULTS"
 }
 
-type Failure { exit_code: u8, message: Text }
-
 fn read_lesson(file: cli.File?) -> Lesson {
   named = file else return lessons.parse(parrondo) catch _ { panic("the built-in games are valid") }
-  text = io.read_text(named.path()) catch e { fail Failure { exit_code: 2, message: "{e}" } }
+  text = file_access.read_games(named)
   lessons.parse(text) catch e {
-    fail Failure { exit_code: 1, message: "{named.text()}:{e.line_number}: {e.message}" }
+    fail Failure {
+      cause: :mistake_in_games,
+      message: "{named.text()}:{e.line_number}: {e.message}",
+    }
   }
 }
 
@@ -61,7 +62,7 @@ fn long_run_modulus(lesson: Lesson) -> Modulus {
         "the `mod` numbers have a least common multiple over {remainders.max_modulus}"
     }
 
-    fail Failure { exit_code: 2, message: "--long-run can't be used, since {reason}" }
+    fail Failure { cause: :bad_option, message: "--long-run can't be used, since {reason}" }
   }
 }
 
@@ -72,7 +73,7 @@ fn read_tosses(options: Options) -> Tosses {
 }
 
 fn bad_duck(unusable: Unusable) -> Failure {
-  Failure { exit_code: 2, message: "--duck can't be used, since {unusable.reason}" }
+  Failure { cause: :bad_option, message: "--duck can't be used, since {unusable.reason}" }
 }
 
 fn run(options: Options) {
@@ -81,11 +82,11 @@ fn run(options: Options) {
   modulus: Modulus? = if options.long_run { long_run_modulus(lesson) } else { none }
   if not search.is_short(lesson, options.length) {
     message = "that's over {search.max_orders.with_commas()} orders: choose a smaller --length"
-    fail Failure { exit_code: 2, message }
+    fail Failure { cause: :bad_option, message }
   }
 
-  out: Path = if options.out is some(named) { named.path() } else { "chance.svg" }
-  check_out(out, options.file) catch io.Error(e) { fail cant_save(e) }
+  output = Output(options.out, options.file)
+  output.check()
 
   found = search.run(lesson, options.turns, options.length)
   long_run = modulus.map(common => leaders.run(lesson, found, options.length, common))
@@ -94,66 +95,14 @@ fn run(options: Options) {
   }
 
   // This is asked first, since a save replaces the file that standard output may have open.
-  shares_stdout = is_stdout(out) catch e { fail cant_save(e) }
-  save_picture(picture.draw(lesson, found, long_run, options.turns, duck), out, options.file)
+  is_stdout_taken = output.would_mix_with_report()
+  output.save(picture.draw(lesson, found, long_run, options.turns, duck))
   with_report_stream(
-    shares_stdout,
+    is_stdout_taken,
     print => print_report(lesson, found, long_run, duck, options, print),
   ) catch e {
-    fail Failure { exit_code: 3, message: "the output is incomplete: {e}" }
+    fail Failure { cause: :lost_output, message: "the output is incomplete: {e}" }
   }
-}
-
-// Whether `out` leads to the file or pipe that standard output does. A terminal or /dev/null keeps
-// no picture to spoil, so it doesn't count.
-fn is_stdout(out: Path) -> Bool {
-  target = io.stat(out) else return false
-  target.kind != :char_device and io.is_same_file(out, "/dev/stdout")
-}
-
-// `out` is checked again, since it may have changed during the search.
-fn save_picture(svg: Str, out: Path, games_file: cli.File?) {
-  claim before io.save_or_print(target, _) { target == out and check_out(out, _) returned _ }
-
-  {
-    check_out(out, games_file)
-    io.save_or_print(out, add => add(svg))
-  } catch io.Error(e) {
-    fail cant_save(e)
-  }
-}
-
-// Refuses an `out` where there's no place for a file, or where the picture would destroy anything
-// but another picture.
-fn check_out(out: Path, games_file: cli.File?) {
-  if games_file is some(input) and io.is_same_file(input.path(), out) {
-    fail bad_out("the picture would overwrite the games")
-  }
-
-  target = io.stat(out) else return check_folder(out)
-  if target.kind == :folder { fail io.error(out, :is_folder) }
-  if target.kind != :file or target.size == 0 or is_link_to_stream(out) { return }
-  opening = io.open(out).read_exact(0, picture_opening.size) catch e { fail bad_out("{e}") }
-  if opening != picture_opening.bytes {
-    fail bad_out("{out} isn't a picture, so it won't be replaced")
-  }
-}
-
-// Fails unless the new file's folder is there. The limits only let it be opened by way of the file.
-fn check_folder(out: Path) {
-  file_details.with_parent(file_details.resolve_link(out), (_, _) => {})
-}
-
-// A save writes through such a link, as /dev/stdout is, and doesn't replace the stream's file.
-fn is_link_to_stream(out: Path) -> Bool {
-  io.stat_no_follow(out)?.kind == :link
-    and (io.is_same_file(out, "/dev/stdout") or io.is_same_file(out, "/dev/stderr"))
-}
-
-fn cant_save(error: io.Error) -> Failure { Failure { exit_code: 3, message: "{error}" } }
-
-fn bad_out(reason: Str) -> Failure {
-  Failure { exit_code: 2, message: "{reason}: choose another --out" }
 }
 
 // The report goes to standard error if the picture has taken standard output.
@@ -188,7 +137,7 @@ fn print_report(
 fn main() -> u8 {
   options = cli.read<Options>("chance") catch e { return cli.report(e) }
   run(options) catch failure {
-    return io.report(failure.exit_code, "chance: {system.unquoted_line(failure.message)}")
+    return io.report(failure.cause.exit_code, "chance: {system.unquoted_line(failure.message)}")
   }
 
   0
