@@ -4,13 +4,13 @@ import io
 import system
 import ./failure { Failure }
 import ./file_access { Output }
+import ./findings { Findings }
 import ./games { Turns }
-import ./leaders { LongRun }
 import ./lessons { Lesson }
 import ./picture
 import ./remainders { Modulus }
 import ./report
-import ./search { MaxLength, Search }
+import ./search { MaxLength }
 import ./tosses { Tosses, Unusable }
 
 const parrondo: Str = embed "../examples/parrondo.games"
@@ -88,18 +88,16 @@ fn run(options: Options) {
   output = Output(options.out, options.file)
   output.check()
 
-  found = search.run(lesson, options.turns, options.length)
-  long_run = modulus.map(common => leaders.run(lesson, found, options.length, common))
-  for order in leaders.compared(found, long_run) {
-    duck.check(lesson, order) catch e { fail bad_duck(e) }
+  findings = Findings(lesson, options.turns, options.length, modulus, duck) catch e {
+    fail bad_duck(e)
   }
 
   // This is asked first, since a save replaces the file that standard output may have open.
   is_stdout_taken = output.would_mix_with_report()
-  output.save(picture.draw(lesson, found, long_run, options.turns, duck))
+  output.save(picture.draw(findings))
   with_report_stream(
     is_stdout_taken,
-    print => print_report(lesson, found, long_run, duck, options, print),
+    print => report.write(findings, options.exact, print),
   ) catch e {
     fail Failure { cause: :lost_output, message: "the output is incomplete: {e}" }
   }
@@ -112,26 +110,6 @@ fn with_report_stream(is_stdout_taken: Bool, fill: fn(fn([u8]) fails io.Error) f
 
 fn write_stderr(text: [u8]) {
   if Stderr.write(text) is :failed(reason) { fail io.Error { path: "standard error", reason } }
-}
-
-fn print_report(
-  lesson: Lesson,
-  found: Search,
-  long_run: LongRun?,
-  duck: Tosses,
-  options: Options,
-  print: fn([u8]) fails io.Error,
-) {
-  if options.exact {
-    for order in leaders.compared(found, long_run) {
-      report.print_turns(lesson, order, options.turns, duck, print)
-    }
-  }
-
-  print(report.summary(lesson, found, options.turns, options.length))
-  if long_run is some(known) {
-    print("\n{report.long_run_summary(lesson, found, known, options.length, options.exact)}")
-  }
 }
 
 fn main() -> u8 {

@@ -4,6 +4,7 @@ import markup
 import ./captions
 import ./chart
 import ./film { Film }
+import ./findings { Findings }
 import ./games { Turns }
 import ./leaders { LongRun }
 import ./lessons { Lesson }
@@ -37,13 +38,8 @@ const below_tank = 34
 // The long run adds a line of words to the header, and to each card.
 const line_height = 22
 
-pub fn draw(
-  lesson: Lesson,
-  found: Search,
-  long_run: LongRun?,
-  turns: Turns,
-  tosses: Tosses,
-) -> Text {
+pub fn draw(findings: Findings) -> Text {
+  Findings { lesson, turns, search: found, long_run, tosses, .. } = findings
   films = leaders.compared(found, long_run).map(order => film.record(lesson, order, turns, tosses))
   plan = staging.plan(films)
   added_height = if long_run is none { 0 } else { line_height }

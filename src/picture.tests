@@ -1,4 +1,5 @@
 import ./games { Amount }
+import ./remainders { Modulus }
 
 type Stake = Amount where it >= 1
 type Thousandths = Int where 0 <= it <= 1000
@@ -21,9 +22,8 @@ test "any stakes can be drawn" (
       if just lost: win {loss} at {wins}/1000, else stay
       otherwise: lose 1
     """)
-  found = search.run(lesson, turns, 2)
-  long_run: LongRun? = if has_long_run { leaders.run(lesson, found, 2, 1) } else { none }
-  svg = draw(lesson, found, long_run, turns, Tosses { seed })
+  modulus: Modulus? = if has_long_run { 1 } else { none }
+  svg = draw(Findings(lesson, turns, 2, modulus, Tosses { seed }))
   expect svg.ends_with("</svg>\n")
   expect not svg.contains("NaN") and not svg.contains("inf;") and not svg.contains("\"inf\"")
 }

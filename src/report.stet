@@ -1,16 +1,30 @@
 // What the command prints.
 import io
 import unicode
+import ./findings { Findings }
 import ./fraction { Fraction }
 import ./games { Turns }
 import ./leaders { LongRun }
 import ./lessons { Lesson }
 import ./orders { Order }
-import ./search { MaxLength, Search, Trial }
+import ./search { Search, Trial }
 import ./session { Session }
 import ./tosses { Tosses }
 
 const orders_listed = 5
+
+pub fn write(findings: Findings, is_exact: Bool, print: fn([u8]) fails io.Error) {
+  if is_exact {
+    for order in leaders.compared(findings.search, findings.long_run) {
+      print_turns(findings.lesson, order, findings.turns, findings.tosses, print)
+    }
+  }
+
+  print(summary(findings))
+  if findings.long_run is some(long_run) {
+    print("\n{long_run_summary(findings, long_run, is_exact)}")
+  }
+}
 
 // Winning and losing are measured from the start, which needn't be zero.
 table Prospect | verb: Str {
@@ -56,14 +70,15 @@ pub fn verdict(lesson: Lesson, found: Search) -> Text {
   }
 }
 
-pub fn summary(lesson: Lesson, found: Search, turns: Turns, max_length: MaxLength) -> Text {
+fn summary(findings: Findings) -> Text {
+  (lesson, found) = (findings.lesson, findings.search)
   tried = found.trials.size.with_noun("order", "orders")
   """
-    Expected fortune after {turns.with_noun("turn", "turns")}, starting from {lesson.start}
+    Expected fortune after {findings.turns.with_noun("turn", "turns")}, starting from {lesson.start}
 
     Each game alone:
     {trial_table(lesson, found.alone())}
-    Best of {tried}, up to length {max_length}:
+    Best of {tried}, up to length {findings.max_length}:
     {trial_table(lesson, found.ranking().first_items(orders_listed))}
     {verdict(lesson, found)}
 
@@ -91,13 +106,8 @@ fn with_prospect(lesson: Lesson, long_run: LongRun, order: Order) -> Text {
   "{orders.name(lesson.games, order)}, which {prospect_of(long_run.gain(order)).verb}"
 }
 
-pub fn long_run_summary(
-  lesson: Lesson,
-  found: Search,
-  long_run: LongRun,
-  max_length: MaxLength,
-  is_exact: Bool,
-) -> Text {
+fn long_run_summary(findings: Findings, long_run: LongRun, is_exact: Bool) -> Text {
+  (lesson, found) = (findings.lesson, findings.search)
   tried = found.trials.size.with_noun("order", "orders")
   alone = found.alone().map(trial => copy trial.order)
   shares =
@@ -107,7 +117,7 @@ pub fn long_run_summary(
 
     Each game alone:
     {gain_table(lesson, long_run, alone, is_exact)}
-    Leaders of {tried}, up to length {max_length}:
+    Leaders of {tried}, up to length {findings.max_length}:
     {gain_table(lesson, long_run, long_run.listed(found, orders_listed), is_exact)}
     Share of turns under each rule:
     {shares.join("")}
@@ -139,7 +149,7 @@ fn share_line(lesson: Lesson, long_run: LongRun, order: Order, is_exact: Bool) -
 }
 
 // Prints the exact probability of every possible fortune after each turn.
-pub fn print_turns(
+fn print_turns(
   lesson: Lesson,
   order: Order,
   turns: Turns,
