@@ -3,8 +3,10 @@ import markup
 import unicode
 import ./animation { Track, number }
 import ./film { Film }
+import ./games { Game }
 import ./leaders { LongRun }
 import ./lessons { Lesson }
+import ./lineup { Role }
 import ./orders { Order }
 import ./palette
 import ./staging { Staging }
@@ -56,20 +58,24 @@ fn readout_width(film: Film) -> Int {
 pub fn scale_to_fit(width: Int, room: Int) -> Text { number(min(1.0, F64(room) / F64(width)), 2) }
 
 // The heading shares a line of this width with the readout, and keeps to what that leaves.
-pub fn heading(lesson: Lesson, film: Film, best: Order, staging: Staging, line_width: Int) -> Html {
-  color = palette.of(film.order, best).main
+pub fn heading(lesson: Lesson, film: Film, role: Role, staging: Staging, line_width: Int) -> Html {
+  color = palette.of(role).main
   room = line_width - readout_width(film)
-  [position] = film.order else {
-    scale = scale_to_fit(film.order.size * letter_pitch, room - letters_x)
-    title = if film.order == best { "Best order" } else { "Leader" }
-    return """
-      <text class="heading"><tspan fill="{color}">{title}</tspan></text>
-      <g transform="translate({letters_x} 0) scale({scale})">{letters(lesson, film, staging)}</g>
-      """
+  title = match role {
+    :alone(game) => return game_heading(lesson.games[game], color, room)
+    :best => "Best order"
+    :leader => "Leader"
   }
 
-  // The inner svg cuts off any text that's still too wide.
-  game = lesson.games[position]
+  scale = scale_to_fit(film.order.size * letter_pitch, room - letters_x)
+  """
+    <text class="heading"><tspan fill="{color}">{title}</tspan></text>
+    <g transform="translate({letters_x} 0) scale({scale})">{letters(lesson, film, staging)}</g>
+    """
+}
+
+// The inner svg cuts off any text that's still too wide.
+fn game_heading(game: Game, color: Str, room: Int) -> Html {
   """
     <svg y="-24" width="{room}" height="36"><text y="24"><tspan class="heading" fill="{color}">{game.name} alone</tspan><tspan class="note" dx="12">{shortened(game.description)}</tspan></text></svg>
     """
@@ -78,7 +84,7 @@ pub fn heading(lesson: Lesson, film: Film, best: Order, staging: Staging, line_w
 // This has a line to itself, below the heading.
 pub fn long_run_gain(long_run: LongRun, order: Order) -> Html {
   mark: Html = if order == long_run.leader {
-    "<tspan dx='14' font-weight='bold' fill='{palette.Color.gold.main}'>Long-run leader</tspan>"
+    "<tspan dx='14' font-weight='bold' fill='{palette.of(:leader).main}'>Long-run leader</tspan>"
   } else {
     ""
   }

@@ -3,8 +3,8 @@ import markup
 import ./animation { Track, number }
 import ./film { Film }
 import ./lessons { Lesson }
-import ./orders { Order }
-import ./palette { Color }
+import ./lineup { Lineup, Role }
+import ./palette
 import ./spacing
 import ./staging { Staging }
 import ./tank { settled }
@@ -55,24 +55,25 @@ fn gains(film: Film, start: Int) -> List<F64> {
 fn x_of(turn: Int, plan: Staging) -> F64 { F64(turn) / F64(plan.turns) * width }
 
 // `ys` has the curve's place after each turn, from the start.
-type Curve { order: Order, color: Color, ys: List<F64> }
+type Curve { role: Role, ys: List<F64> }
 
-pub fn draw(lesson: Lesson, films: [Film], best: Order, plan: Staging) -> Html {
+fn Curve.color(self) -> Str { palette.of(@role).main }
+
+pub fn draw(lesson: Lesson, films: [Film], lineup: Lineup, plan: Staging) -> Html {
   (start, height) = (lesson.start, F64(height_for(lesson)))
   axis = Axis.covering(films.flat_map(film => gains(film, start)), height)
   curves = films.map(film => {
-    ys = gains(film, start).map(gain => axis.y(gain))
-    Curve { order: film.order, color: palette.of(film.order, best), ys }
+    Curve { role: lineup.role(film.order), ys: gains(film, start).map(gain => axis.y(gain)) }
   })
 
-  alone = curves.filter(curve => curve.order.size == 1)
-  mixed = curves.filter(curve => curve.order.size > 1)
+  alone = curves.filter(curve => curve.role is :alone(_))
+  mixed = curves.filter(curve => curve.role is not :alone(_))
   offsets = letter_offsets(alone, height, plan)
   letters = List.filled_by(alone.size, at => {
     alone[at].carry(letter(lesson, alone[at], offsets[at], plan), plan)
   })
 
-  dots = mixed.map(curve => curve.carry(mixed_dot(curve.color), plan))
+  dots = mixed.map(curve => curve.carry(mixed_dot(curve), plan))
   revealed = progress_track(plan, turn => [x_of(turn, plan)])
   """
     {grid_lines(axis)}
@@ -116,15 +117,15 @@ fn Curve.path(self, plan: Staging) -> Text {
 fn strokes(curves: [Curve], plan: Staging) -> List<Html> {
   paths = curves.map(curve => curve.path(plan))
   List.filled_by(curves.size, at => {
-    (color, path) = (curves[at].color, paths[at])
+    (color, path) = (curves[at].color(), paths[at])
     beneath = paths[..at].count(other => other == path)
     sharing = paths.count(other => other == path)
-    stroke: Html = if color == :gold {
-      "<path stroke='{color.main}' stroke-dasharray='7 6' d='{path}'/>"
+    stroke: Html = if curves[at].role == :leader {
+      "<path stroke='{color}' stroke-dasharray='7 6' d='{path}'/>"
     } else if beneath > 0 {
-      "<path stroke='{color.main}' stroke-dasharray='{stripe_length} {stripe_length * (sharing - 1)}' stroke-dashoffset='{stripe_length * (sharing - beneath)}' d='{path}'/>"
+      "<path stroke='{color}' stroke-dasharray='{stripe_length} {stripe_length * (sharing - 1)}' stroke-dashoffset='{stripe_length * (sharing - beneath)}' d='{path}'/>"
     } else {
-      "<path stroke='{color.main}' d='{path}'/>"
+      "<path stroke='{color}' d='{path}'/>"
     }
 
     stroke
@@ -137,12 +138,12 @@ fn Curve.carry(self, shape: Html, plan: Staging) -> Html {
 }
 
 // A mixed order's color is its own. A leader's dot is a ring, which hides nothing beneath it.
-fn mixed_dot(color: Color) -> Html {
-  if color == :gold {
-    return "<circle r='8' fill='none' stroke='{color.main}' stroke-width='2'/>"
+fn mixed_dot(curve: Curve) -> Html {
+  if curve.role == :leader {
+    return "<circle r='8' fill='none' stroke='{curve.color()}' stroke-width='2'/>"
   }
 
-  "<circle r='7' fill='{color.main}'/>"
+  "<circle r='7' fill='{curve.color()}'/>"
 }
 
 // How far a letter is below the end of its curve, at a time.
@@ -156,7 +157,8 @@ fn letter(lesson: Lesson, curve: Curve, offsets: [Offset], plan: Staging) -> Htm
     place.add(offset.time, [letter_lead, offset.below])
   }
 
-  (color, name) = (curve.color.main, lesson.games[curve.order[0]].name)
+  :alone(game) = curve.role else panic("only a game has a letter")
+  (color, name) = (curve.color(), lesson.games[game].name)
   badge: Html = "<circle r='{letter_radius}' fill='{color}'/><text class='badge' y='3.6' text-anchor='middle'>{name}</text>"
   """
     <circle r="3" fill="{color}"/><line class="tie" stroke="{color}" x2="{letter_lead - letter_radius}" y2="{tip.final_value()}">{tip.animate("y2")}</line>{place.transform("translate", badge)}

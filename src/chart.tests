@@ -1,3 +1,4 @@
+import ./orders { Order }
 import ./tosses { Tosses }
 
 fn labels(gains_seen: [F64]) -> Text {
@@ -19,41 +20,38 @@ test "every gain is inside the plot" (a: Int, b: Int, divisor: u32) {
   expect seen.all(gain => -0.001 < axis.y(gain) < 310.001)
 }
 
+// Charts two turns of each order.
+fn chart_of(games: Str, roles: [(Order, Role)]) -> Text {
+  (lesson, lineup) = (lessons.parse(games), Lineup { roles: Map.of_pairs(roles) })
+  films = lineup.orders().map(order => film.record(lesson, order, 2, Tosses { seed: 1 }))
+  draw(lesson, films, lineup, staging.plan(films)).text()
+}
+
 test "a curve shows the gain since the start" {
-  lesson = lessons.parse("start 50\ngame A\nalways: lose 1")
-  films = [film.record(lesson, [0], 2, Tosses { seed: 1 })]
-  expect draw(lesson, films, [0], staging.plan(films)).text().contains("d='M0 0L130 155L260 310'")
+  expect chart_of("start 50\ngame A\nalways: lose 1", [([0], :alone(0))])
+    .contains("d='M0 0L130 155L260 310'")
 }
 
 test "the first and sixth games don't look alike" {
-  lesson = lessons.parse("ABCDEF".char_list().map(name => "game {name}\nalways: stay\n").join(""))
-  (first, sixth) = (
-    film.record(lesson, [0], 2, Tosses { seed: 1 }),
-    film.record(lesson, [5], 2, Tosses { seed: 1 }),
-  )
-  plan = staging.plan([first, sixth])
-  is_alike = draw(lesson, [first], [0], plan).text() == draw(lesson, [sixth], [0], plan).text()
+  games = "ABCDEF".char_list().map(name => "game {name}\nalways: stay\n").join("")
+  is_alike = chart_of(games, [([0], :alone(0))]) == chart_of(games, [([5], :alone(5))])
   expect not is_alike
 }
 
 test "a leader doesn't hide a best order whose curve is the same" {
-  lesson = lessons.parse("game A\nalways: win 1\ngame B\nalways: lose 1")
-  orders: List<Order> = [[0, 1], [0, 1, 0]]
-  films = orders.map(order => film.record(lesson, order, 2, Tosses { seed: 1 }))
-  drawn = draw(lesson, films, [0, 1], staging.plan(films)).text()
+  games = "game A\nalways: win 1\ngame B\nalways: lose 1"
+  drawn = chart_of(games, [([0, 1], :best), ([0, 1, 0], :leader)])
   expect drawn.count("stroke-dasharray") == 1 and drawn.count("fill='none'") == 1
 }
 
 test "games that share a curve each color a stripe of it" {
-  lesson = lessons.parse("ABC".char_list().map(name => "game {name}\nalways: lose 1\n").join(""))
-  films = List.filled_by(3, game => film.record(lesson, [game], 2, Tosses { seed: 1 }))
-  expect draw(lesson, films, [0], staging.plan(films))
-    .text()
-    .contains(
-      each(
-        "stroke='#45a5ff' d=",
-        "stroke='#b08aff' stroke-dasharray='9 18' stroke-dashoffset='18' d=",
-        "stroke='#ff86a6' stroke-dasharray='9 18' stroke-dashoffset='9' d=",
-      )
+  games = "ABC".char_list().map(name => "game {name}\nalways: lose 1\n").join("")
+  drawn = chart_of(games, [([0], :alone(0)), ([1], :alone(1)), ([2], :alone(2))])
+  expect drawn.contains(
+    each(
+      "stroke='#45a5ff' d=",
+      "stroke='#b08aff' stroke-dasharray='9 18' stroke-dashoffset='18' d=",
+      "stroke='#ff86a6' stroke-dasharray='9 18' stroke-dashoffset='9' d=",
     )
+  )
 }

@@ -2,6 +2,7 @@
 import ./games { Turns }
 import ./leaders { LongRun }
 import ./lessons { Lesson }
+import ./lineup { Lineup }
 import ./remainders { Modulus, go_by }
 import ./search { MaxLength, Search }
 import ./tosses { Tosses }
@@ -12,6 +13,7 @@ pub type Findings {
   pub readonly max_length: MaxLength,
   pub readonly search: Search,
   pub readonly long_run: LongRun?,
+  pub readonly lineup: Lineup,
   pub readonly tosses: Tosses,
 }
 
@@ -28,6 +30,7 @@ pub fn Findings.new(
 
   found = search.run(lesson, turns, max_length)
   long_run = long_run_modulus.map(modulus => leaders.run(lesson, found, max_length, modulus))
-  for order in leaders.compared(found, long_run) { tosses.check(lesson, order) }
-  Findings { lesson, turns, max_length, search: found, long_run, tosses }
+  lineup = Lineup(found, long_run)
+  for order in lineup.orders() { tosses.check(lesson, order) }
+  Findings { lesson, turns, max_length, search: found, long_run, lineup, tosses }
 }

@@ -109,11 +109,3 @@ pub fn LongRun.listed(self, found: Search, count: Size) -> List<Order> {
   listed.push_unique(found.best.order)
   listed
 }
-
-// Returns the orders that are shown side by side: those that the search compares, and then any
-// leader that isn't one of them.
-pub fn compared(found: Search, long_run: LongRun?) -> List<Order> {
-  var shown = found.compared().map(trial => copy trial.order)
-  if long_run is some(known) { shown.push_unique(known.leader) }
-  shown
-}

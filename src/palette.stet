@@ -1,5 +1,5 @@
 // The color of each order's water.
-import ./orders { Order }
+import ./lineup { Role }
 
 pub table Color | deep: Str | main: Str | spray: Str {
   blue          | "#1b55b0" | "#45a5ff" | "#a8d8ff"
@@ -16,6 +16,10 @@ const for_games: [Color] = [:blue, :violet, :rose, :orange, :lime]
 
 pub fn of_game(game: Size) -> Color { for_games[game % for_games.size] }
 
-pub fn of(order: Order, best: Order) -> Color {
-  if order is [game] { of_game(game) } else if order == best { :teal } else { :gold }
+pub fn of(role: Role) -> Color {
+  match role {
+    :alone(game) => of_game(game)
+    :best => :teal
+    :leader => :gold
+  }
 }

@@ -6,14 +6,11 @@ import ./chart
 import ./film { Film }
 import ./findings { Findings }
 import ./games { Turns }
-import ./leaders { LongRun }
-import ./lessons { Lesson }
 import ./markers
-import ./orders { Order }
+import ./orders
 import ./palette
 import ./pouring
 import ./report
-import ./search { Search }
 import ./staging { Grid, Staging }
 import ./tank { Tank }
 import ./tosses { Tosses }
@@ -39,20 +36,20 @@ const below_tank = 34
 const line_height = 22
 
 pub fn draw(findings: Findings) -> Text {
-  Findings { lesson, turns, search: found, long_run, tosses, .. } = findings
-  films = leaders.compared(found, long_run).map(order => film.record(lesson, order, turns, tosses))
+  Findings { lesson, turns, search: found, long_run, lineup, tosses, .. } = findings
+  films = lineup.orders().map(order => film.record(lesson, order, turns, tosses))
   plan = staging.plan(films)
   added_height = if long_run is none { 0 } else { line_height }
   header_height = plain_header_height + added_height
   card_height = max(220, 660 / films.size) + added_height
-  side = side_cards(lesson, found, films, plan, films.size * card_height - gap)
+  side = side_cards(findings, films, plan, films.size * card_height - gap)
   tank_height = F64(card_height - gap - added_height - above_tank - below_tank)
   tanks = (take films).map(shown => Tank.new(shown, plan, tank_height))
   height = header_height + tanks.size * card_height + footer_height
 
   var cards = List<Html>()
   for at, shown in tanks {
-    contents = card(lesson, shown, found.best.order, long_run, at, card_height - gap)
+    contents = card(findings, shown, at, card_height - gap)
     cards.push(
       "<g transform='translate({margin} {header_height + at * card_height})'>{contents}</g>\n"
     )
@@ -95,25 +92,19 @@ fn source_of_luck(tosses: Tosses, turns: Turns) -> Text {
   if tosses.given.size == turns { given } else { "{given} and the rest from seed {tosses.seed}" }
 }
 
-fn card(
-  lesson: Lesson,
-  shown: Tank,
-  best: Order,
-  long_run: LongRun?,
-  id: Int,
-  height: Int,
-) -> Html {
-  color = palette.of(shown.film.order, best)
+fn card(findings: Findings, shown: Tank, id: Int, height: Int) -> Html {
+  role = findings.lineup.role(shown.film.order)
+  color = palette.of(role)
   floor = height - below_tank
   (line_start, line_end) = (16, card_width - 18)
-  gain: Html = match long_run {
+  gain: Html = match findings.long_run {
     some(known) => "<g transform='translate({line_start} {28 + line_height})'>{captions.long_run_gain(known, shown.film.order)}</g>"
     none => ""
   }
 
   """
     <rect class="card" width="{card_width}" height="{height}" rx="12"/>
-    <g transform="translate({line_start} 28)">{captions.heading(lesson, shown.film, best, shown.staging, line_end - line_start)}</g>
+    <g transform="translate({line_start} 28)">{captions.heading(findings.lesson, shown.film, role, shown.staging, line_end - line_start)}</g>
     <g transform="translate({line_end} 28)">{captions.readout(shown.film, shown.staging)}</g>
     <linearGradient id="water{id}" x2="0" y2="1"><stop stop-color="{color.deep}"/><stop offset="0.85" stop-color="{color.main}"/><stop offset="1" stop-color="{color.spray}"/></linearGradient>
     <linearGradient id="jet{id}" x2="0" y2="1"><stop stop-color="{color.spray}"/><stop offset="0.6" stop-color="{color.main}"/></linearGradient>
@@ -132,33 +123,34 @@ fn card(
     """
 }
 
-fn side_cards(lesson: Lesson, found: Search, films: [Film], plan: Staging, height: Int) -> Html {
+fn side_cards(findings: Findings, films: [Film], plan: Staging, height: Int) -> Html {
+  Findings { lesson, search: found, lineup, .. } = findings
   chart_card_height = chart.height_for(lesson) + around_chart
   ranking_height = height - chart_card_height - gap
   """
     <rect class="card" width="{side_width}" height="{chart_card_height}" rx="12"/>
     <text class="heading" x="16" y="28">Expected gain</text>
-    <g transform="translate(62 78)">{chart.draw(lesson, films, found.best.order, plan)}</g>
+    <g transform="translate(62 78)">{chart.draw(lesson, films, lineup, plan)}</g>
     <g transform="translate(0 {chart_card_height + gap})">
     <rect class="card" width="{side_width}" height="{ranking_height}" rx="12"/>
     <text class="heading" x="16" y="28">Best of {found.trials.size.with_noun("order", "orders")}</text>
     <text class="note" x="16" y="50">by expected fortune after {plan.turns.with_noun("turn", "turns")}</text>
-    {ranking_rows(lesson, found, films, (ranking_height - 76) / ranking_row_height)}
+    {ranking_rows(findings, (ranking_height - 76) / ranking_row_height)}
     </g>
     """
 }
 
-fn ranking_rows(lesson: Lesson, found: Search, films: [Film], count: Size) -> List<Html> {
+fn ranking_rows(findings: Findings, count: Size) -> List<Html> {
   var rows = List<Html>()
-  for at, trial in found.ranking().first_items(count) {
+  for at, trial in findings.search.ranking().first_items(count) {
     y = 84 + at * ranking_row_height
-    is_drawn = films.any(shown => shown.order == trial.order)
-    color = if is_drawn { palette.of(trial.order, found.best.order).main } else { "#e6eef8" }
+    role = findings.lineup.roles.get(trial.order)
+    color = if role is some(shown_as) { palette.of(shown_as).main } else { "#e6eef8" }
     expected = trial.expected.decimal(4)
     room = side_width - 16 - 18 - gap - expected.size * captions.digit_width
     scale = captions.scale_to_fit(trial.order.size * ranking_letter_width, room)
     rows.push("""
-      <text transform="translate(16 {y}) scale({scale})"><tspan fill="{color}" letter-spacing="1.5">{orders.name(lesson.games, trial.order)}</tspan></text>
+      <text transform="translate(16 {y}) scale({scale})"><tspan fill="{color}" letter-spacing="1.5">{orders.name(findings.lesson.games, trial.order)}</tspan></text>
       <text x="{side_width - 18}" y="{y}" text-anchor="end"><tspan fill="{color}">{expected}</tspan></text>
       """)
   }

@@ -1,5 +1,6 @@
 import ./games { Amount }
 import ./remainders { Modulus }
+import ./lessons
 
 type Stake = Amount where it >= 1
 type Thousandths = Int where 0 <= it <= 1000

@@ -15,7 +15,7 @@ const orders_listed = 5
 
 pub fn write(findings: Findings, is_exact: Bool, print: fn([u8]) fails io.Error) {
   if is_exact {
-    for order in leaders.compared(findings.search, findings.long_run) {
+    for order in findings.lineup.orders() {
       print_turns(findings.lesson, order, findings.turns, findings.tosses, print)
     }
   }
@@ -110,8 +110,7 @@ fn long_run_summary(findings: Findings, long_run: LongRun, is_exact: Bool) -> Te
   (lesson, found) = (findings.lesson, findings.search)
   tried = found.trials.size.with_noun("order", "orders")
   alone = found.alone().map(trial => copy trial.order)
-  shares =
-    leaders.compared(found, long_run).map(order => share_line(lesson, long_run, order, is_exact))
+  shares = findings.lineup.orders().map(order => share_line(lesson, long_run, order, is_exact))
   """
     Long-run gain per turn
 

@@ -107,18 +107,6 @@ fn find_best(trials: [Trial]) -> Size {
 // Returns each game's trial by itself.
 pub fn Search.alone(self) -> List<Trial> { @trials.filter(trial => trial.order.size == 1) }
 
-// Returns the trials that are shown side by side: each game alone, and then the best order unless
-// it's one of those.
-pub fn Search.compared(self) -> List<Trial> {
-  claim every trial: Trial {
-    result.has(trial) == (trial == @best or (@trials.has(trial) and trial.order.size == 1))
-  }
-
-  var compared = @alone()
-  compared.push_unique(@best)
-  compared
-}
-
 // Returns the trials from best to worst, leaving out repetitions of shorter orders.
 pub fn Search.ranking(self) -> List<Trial> {
   claim every trial in result { @trials.has(trial) }
