@@ -123,11 +123,10 @@ what a file of games means, and src/paths.stet lists every way that an order's t
 - Every order up to the chosen length is tried, and is judged by its expected fortune after the last
   turn. No order beats the one that's called best, and no shorter order ties with it.
 - An order "wins" if its expected fortune ends above the start, and "loses" if it ends below.
-- The duck sets out from the start, and its luck only gives it moves that have a chance above zero.
-  Its fortune is always one that's in the turn's table.
-- `--duck`'s letters are read as written. If the turn's rule gives a letter a chance, the duck has
-  that result, and takes the smallest such prize or loss that can happen. The next section covers a
-  letter with no chance.
+- The duck sets out from the start, and only makes moves that have a chance above zero, whether by
+  luck or by `--duck`. Its fortune is always one that's in the turn's table.
+- `--duck`'s letters are read as written. If they're accepted, the duck has each letter's result,
+  and takes the smallest such prize or loss that can happen.
 - The letters change no table of fortunes, and no expected fortune.
 - No order that's tried has a higher long-run gain than the leader, which is one of them. The next
   section says how those gains are known to be right.
@@ -139,9 +138,6 @@ at the file's text and end at exact fractions, before those become text or the p
 
 ## What's checked as it runs
 - That each rule's chances add up to one is checked whenever a file is read.
-- Before the duck acts out a letter, that result is checked to have a chance, so the duck never
-  makes an impossible move. A letter with no chance should have been refused by then, and would stop
-  the program.
 - Reducing a fraction, and giving a game's chances one denominator, rely on the library's greatest
   common divisor, which isn't proved. Each of those divisions is checked to leave no remainder, so a
   fault there would stop the program, and wouldn't change a probability.

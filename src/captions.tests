@@ -1,7 +1,8 @@
+import ./opening { Opening }
 import ./tosses { Tosses }
 
 fn climb(turns: Int) -> Film {
-  film.record(lessons.parse("game A\nalways: win 2"), [0], turns, Tosses { seed: 1 })
+  film.record(Opening(lessons.parse("game A\nalways: win 2"), [0], Tosses { seed: 1 }), turns)
 }
 
 expect shortened("a coin") == "a coin"

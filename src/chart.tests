@@ -1,4 +1,5 @@
 import ./orders { Order }
+import ./opening { Opening }
 import ./tosses { Tosses }
 
 fn labels(gains_seen: [F64]) -> Text {
@@ -23,7 +24,7 @@ test "every gain is inside the plot" (a: Int, b: Int, divisor: u32) {
 // Charts two turns of each order.
 fn chart_of(games: Str, roles: [(Order, Role)]) -> Text {
   (lesson, lineup) = (lessons.parse(games), Lineup { roles: Map.of_pairs(roles) })
-  films = lineup.orders().map(order => film.record(lesson, order, 2, Tosses { seed: 1 }))
+  films = lineup.orders().map(order => film.record(Opening(lesson, order, Tosses { seed: 1 }), 2))
   draw(lesson, films, lineup, staging.plan(films)).text()
 }
 

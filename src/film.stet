@@ -1,12 +1,11 @@
 // Records a session turn by turn, for drawing. This is where exact fractions become floats.
 import ./fraction { Fraction }
 import ./games { State, Turns }
-import ./lessons { Lesson }
+import ./opening { Opening }
 import ./orders { Order }
 import ./paths { game_for, is_average, paths_after, result_of }
 import ./player { is_given_move, is_possible_move }
 import ./session { Session }
-import ./tosses { Tosses }
 
 pub data Level { fortune: Int, chance: F64 }
 pub data Flow { from: Int, to: Int, chance: F64 }
@@ -17,8 +16,9 @@ pub data Frame { levels: List<Level>, flows: List<Flow>, expected: Fraction, pla
 // Frame 0 is the start, and frame n follows turn n.
 pub data Film { order: Order, frames: List<Frame> }
 
-pub fn record(lesson: Lesson, order: Order, turns: Turns, tosses: Tosses) -> Film {
-  require order.size > 0, order.all(game => game < lesson.games.size)
+pub fn record(opening: Opening, turns: Turns) -> Film {
+  spec lesson = opening.lesson
+  spec order = opening.order
   claim result.order == order and result.frames.size == turns + 1
   claim every turn, frame in result.frames {
     is_average(frame.expected, paths_after(lesson, order, turn))
@@ -35,19 +35,19 @@ pub fn record(lesson: Lesson, order: Order, turns: Turns, tosses: Tosses) -> Fil
   }
 
   // It acts out each given result on that result's turn.
-  claim every turn in 1..=min(turns, tosses.given.size) {
+  claim every turn in 1..=min(turns, opening.given.size) {
     is_given_move(
       game_for(lesson, order, turn),
       player_after(result.frames, turn - 1),
       player_after(result.frames, turn),
-      tosses.given[turn - 1],
+      opening.given[turn - 1],
     )
   }
 
-  var session = Session.new(lesson, order, tosses)
+  var session = Session.new(opening)
   var frames: List<Frame> = [snapshot(session, [])]
   for played in 0..turns {
-    invariant session.lesson == lesson and session.order == order and session.turns_played == played
+    invariant identical(session.opening, opening) and session.turns_played == played
     invariant frames.size == played + 1 and frames[0].player == lesson.start
     invariant session.player.state == player_after(frames, played)
     invariant every turn, frame in frames {
@@ -62,13 +62,12 @@ pub fn record(lesson: Lesson, order: Order, turns: Turns, tosses: Tosses) -> Fil
       )
     }
 
-    invariant session.given == tosses.given
-    invariant every turn in 1..=min(played, tosses.given.size) {
+    invariant every turn in 1..=min(played, opening.given.size) {
       is_given_move(
         game_for(lesson, order, turn),
         player_after(frames, turn - 1),
         player_after(frames, turn),
-        tosses.given[turn - 1],
+        opening.given[turn - 1],
       )
     }
 
@@ -82,7 +81,7 @@ pub fn record(lesson: Lesson, order: Order, turns: Turns, tosses: Tosses) -> Fil
     frames.push(snapshot(session, flows))
   }
 
-  Film { order, frames }
+  Film { order: opening.order, frames }
 }
 
 // The player's state, as someone who watches the film would work it out.

@@ -1,5 +1,7 @@
 import ./games { LastResult }
+import ./lessons
 import ./search
+import ./tosses { Tosses }
 
 const parrondo: Str = embed "../examples/parrondo.games"
 
@@ -15,7 +17,7 @@ fn Frame.volume(self, is_counted: fn(Flow) -> Bool) -> F64 {
 }
 
 test "each turn's flows empty the levels before it, and fill those after it" {
-  frames = record(lessons.parse(parrondo), [0, 1, 1], 12, Tosses { seed: 1 }).frames
+  frames = record(Opening(lessons.parse(parrondo), [0, 1, 1], Tosses { seed: 1 }), 12).frames
   expect frames.size == 13
   for turn in 1..=12 {
     for level in frames[turn - 1].levels {
@@ -29,7 +31,7 @@ test "each turn's flows empty the levels before it, and fill those after it" {
 }
 
 test "the player always rides one of the flows" (seed: Int) {
-  frames = record(lessons.parse(parrondo), [1, 0], 6, Tosses { seed }).frames
+  frames = record(Opening(lessons.parse(parrondo), [1, 0], Tosses { seed }), 6).frames
   for turn in 1..=6 {
     (from, to) = (frames[turn - 1].player, frames[turn].player)
     expect frames[turn].volume(flow => flow.from == from and flow.to == to) > 0.0
@@ -39,7 +41,8 @@ test "the player always rides one of the flows" (seed: Int) {
 test "a film ends on the expected fortune that the search found" {
   lesson = lessons.parse(parrondo)
   for trial in search.run(lesson, 7, 3).trials {
-    expect record(lesson, trial.order, 7, Tosses { seed: 1 }).frames[7].expected == trial.expected
+    expect record(Opening(lesson, trial.order, Tosses { seed: 1 }), 7).frames[7].expected
+      == trial.expected
   }
 }
 
@@ -47,8 +50,9 @@ test "a seed gives the same player in every tank, however long it plays" (seed: 
   twins = lessons.parse(
     "game A\nalways: win 1 at 1/2, else stay\ngame B\nalways: win 1 at 50%, else stay"
   )
-  long = record(twins, [0], 12, Tosses { seed }).frames.map(frame => frame.player)
-  expect record(twins, [1, 0], 8, Tosses { seed }).frames.map(frame => frame.player) == long[..9]
+  long = record(Opening(twins, [0], Tosses { seed }), 12).frames.map(frame => frame.player)
+  expect record(Opening(twins, [1, 0], Tosses { seed }), 8).frames.map(frame => frame.player)
+    == long[..9]
 }
 
 fn path_of(film: Film) -> List<Int> { film.frames.map(frame => frame.player) }
@@ -60,20 +64,22 @@ test "a given result counts as the last one, for the next letter and for the see
       if just lost: lose 300
       otherwise: win 1 at 1/1000, else lose 2
     """)
-  expect path_of(record(lesson, [0], 3, Tosses { given: [:won, :lost], seed })) == [0, 1, -19, -319]
+  expect path_of(record(Opening(lesson, [0], Tosses { given: [:won, :lost], seed }), 3))
+    == [0, 1, -19, -319]
 }
 
 test "the seed takes over after the given turns, with none of its luck used up" (seed: Int) {
   coin = lessons.parse("game A\nalways: win 1 at 1/2, else lose 1")
-  led = path_of(record(coin, [0], 12, Tosses { given: [:won, :won], seed }))
-  expect led[2..] == path_of(record(coin, [0], 10, Tosses { seed })).map(fortune => fortune + 2)
+  led = path_of(record(Opening(coin, [0], Tosses { given: [:won, :won], seed }), 12))
+  expect led[2..]
+    == path_of(record(Opening(coin, [0], Tosses { seed }), 10)).map(fortune => fortune + 2)
 }
 
 test "given results move only the player" (wins: [Bool; 5], seed: Int) {
   lesson = lessons.parse(parrondo)
   given = wins.map(has_won => if has_won { LastResult.won } else { LastResult.lost })
-  plain = record(lesson, [0, 1, 1], 7, Tosses { seed }).frames
-  for turn, frame in record(lesson, [0, 1, 1], 7, Tosses { given, seed }).frames {
+  plain = record(Opening(lesson, [0, 1, 1], Tosses { seed }), 7).frames
+  for turn, frame in record(Opening(lesson, [0, 1, 1], Tosses { given, seed }), 7).frames {
     expect frame == Frame { ..plain[turn], player: frame.player }
   }
 }

@@ -3,6 +3,7 @@ import ./games { Turns }
 import ./leaders { LongRun }
 import ./lessons { Lesson }
 import ./lineup { Lineup }
+import ./opening { Opening }
 import ./remainders { Modulus, go_by }
 import ./search { MaxLength, Search }
 import ./tosses { Tosses }
@@ -15,6 +16,7 @@ pub type Findings {
   pub readonly long_run: LongRun?,
   pub readonly lineup: Lineup,
   pub readonly tosses: Tosses,
+  pub readonly openings: List<Opening>,  // There's one for each order in the lineup.
 }
 
 // The long run is worked out only if there's a modulus. Fails if some tank's duck can't follow the
@@ -31,6 +33,6 @@ pub fn Findings.new(
   found = search.run(lesson, turns, max_length)
   long_run = long_run_modulus.map(modulus => leaders.run(lesson, found, max_length, modulus))
   lineup = Lineup(found, long_run)
-  for order in lineup.orders() { tosses.check(lesson, order) }
-  Findings { lesson, turns, max_length, search: found, long_run, lineup, tosses }
+  openings = lineup.orders().map(order => Opening(lesson, order, tosses))
+  Findings { lesson, turns, max_length, search: found, long_run, lineup, tosses, openings }
 }

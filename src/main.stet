@@ -15,7 +15,8 @@ import ./tosses { Tosses, Unusable }
 
 const parrondo: Str = embed "../examples/parrondo.games"
 
-// Saving the picture is the only way that a file is changed. The other call just opens a folder.
+// Saving the picture is the only way that a file is changed. `check_folder_exists` only opens
+// a folder.
 claim never uses files except [files.read, file_access.check_folder_exists, Output.save]
 
 // No search is begun for a picture that has nowhere to go.
@@ -29,7 +30,7 @@ data Options {
   turns: Turns = 40,      // how many turns to play
   length: MaxLength = 5,  // try every order of up to N games
   seed: Int = 1,          // chooses the sample player's luck
-  duck: Text?,            // the duck's first turns, such as WWL: W wins, L loses, S stays
+  letters: Text?,         // the duck's first turns, such as WWL: W wins, L loses, S stays
   exact: Bool,            // also print every fortune's exact probability after each turn
   long_run: Bool,         // also rank the orders by their gain per turn in the long run
 }
@@ -40,7 +41,7 @@ Options is cli.Cli {
   turns as "-t --turns",
   length as "-l --length",
   seed as "-s --seed",
-  duck as "--duck RESULTS"
+  letters as "--duck RESULTS"
 }
 
 fn read_lesson(file: cli.File?) -> Lesson {
@@ -67,17 +68,17 @@ fn long_run_modulus(lesson: Lesson) -> Modulus {
 }
 
 fn read_tosses(options: Options) -> Tosses {
-  letters = options.duck else return Tosses { seed: options.seed }
-  given = tosses.parse(letters, options.turns) catch e { fail bad_duck(e) }
+  letters = options.letters else return Tosses { seed: options.seed }
+  given = tosses.parse(letters, options.turns) catch e { fail bad_letters(e) }
   Tosses { given, seed: options.seed }
 }
 
-fn bad_duck(unusable: Unusable) -> Failure {
+fn bad_letters(unusable: Unusable) -> Failure {
   Failure { cause: :bad_option, message: "--duck can't be used, since {unusable.reason}" }
 }
 
 fn run(options: Options) {
-  duck = read_tosses(options)
+  tosses = read_tosses(options)
   lesson = read_lesson(options.file)
   modulus: Modulus? = if options.long_run { long_run_modulus(lesson) } else { none }
   if not search.is_short(lesson, options.length) {
@@ -88,8 +89,8 @@ fn run(options: Options) {
   output = Output(options.out, options.file)
   output.check()
 
-  findings = Findings(lesson, options.turns, options.length, modulus, duck) catch e {
-    fail bad_duck(e)
+  findings = Findings(lesson, options.turns, options.length, modulus, tosses) catch e {
+    fail bad_letters(e)
   }
 
   // This is asked first, since a save replaces the file that standard output may have open.

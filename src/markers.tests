@@ -1,11 +1,14 @@
 import ./film
 import ./lessons
 import ./staging
+import ./opening { Opening }
 import ./tosses { Tosses }
 
 fn tank_of(outcomes: Str, turns: Int, seed: Int) -> Tank {
-  shown =
-    film.record(lessons.parse("start 10\ngame A\nalways: {outcomes}"), [0], turns, Tosses { seed })
+  shown = film.record(
+    Opening(lessons.parse("start 10\ngame A\nalways: {outcomes}"), [0], Tosses { seed }),
+    turns,
+  )
   Tank.new(shown, staging.plan([shown]), 100.0)
 }
 

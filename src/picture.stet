@@ -36,8 +36,8 @@ const below_tank = 34
 const line_height = 22
 
 pub fn draw(findings: Findings) -> Text {
-  Findings { lesson, turns, search: found, long_run, lineup, tosses, .. } = findings
-  films = lineup.orders().map(order => film.record(lesson, order, turns, tosses))
+  Findings { lesson, turns, search: found, long_run, tosses, .. } = findings
+  films = findings.openings.map(opening => film.record(opening, turns))
   plan = staging.plan(films)
   added_height = if long_run is none { 0 } else { line_height }
   header_height = plain_header_height + added_height

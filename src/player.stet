@@ -38,21 +38,16 @@ pub spec fn can_give(outcome: Outcome, given: LastResult) -> Bool {
   outcome.weight.value() > 0 and result_of(outcome.change) == given
 }
 
-pub fn Player.can_follow(self, game: Game, given: LastResult) -> Bool {
-  claim result
+// Returns the player after a turn whose result is given, or none if that result has no chance. It
+// uses up no luck.
+pub fn Player.following(self, game: Game, given: LastResult) -> Player? {
+  claim (result is not none)
     == any outcome in odds(game, @state.fortune, @state.last) { can_give(outcome, given) }
+  claim if result is some(next) { is_possible_move(game, @state, next.state) }
+  claim if result is some(next) { is_given_move(game, @state, next.state, given) }
 
-  smallest_change(game.outcomes(@state), given) is not none
-}
-
-// Plays a turn whose result is given. It uses up no luck.
-pub fn Player.follow(edit self, game: Game, given: LastResult) {
-  require @can_follow(game, given)
-  claim is_possible_move(game, old @state, @state)
-  claim is_given_move(game, old @state, @state, given)
-
-  change = smallest_change(game.outcomes(@state), given) else panic("it can be followed")
-  @state = @state.after(change)
+  change = try smallest_change(game.outcomes(@state), given)
+  Player { ..self, state: @state.after(change) }
 }
 
 // Returns none if the result can't happen. An outcome with no chance isn't a prize or a loss.

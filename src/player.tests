@@ -49,10 +49,7 @@ test "outcomes come up as often as their chances say" {
 // Returns none if the player can't have that result.
 fn given_change(outcomes: Str, given: LastResult) -> Int? {
   game = lessons.parse("game A\nalways: {outcomes}").games[0]
-  var player = Player.new(0, 1)
-  if not player.can_follow(game, given) { return none }
-  player.follow(game, given)
-  player.state.fortune
+  Player.new(0, 1).following(game, given)?.state.fortune
 }
 
 test "a given result takes the smallest prize or loss, however unlikely" {

@@ -6,18 +6,16 @@ import ./fraction { Fraction }
 import ./games { Turns }
 import ./leaders { LongRun }
 import ./lessons { Lesson }
+import ./opening { Opening }
 import ./orders { Order }
 import ./search { Search, Trial }
 import ./session { Session }
-import ./tosses { Tosses }
 
 const orders_listed = 5
 
 pub fn write(findings: Findings, is_exact: Bool, print: fn([u8]) fails io.Error) {
   if is_exact {
-    for order in findings.lineup.orders() {
-      print_turns(findings.lesson, order, findings.turns, findings.tosses, print)
-    }
+    for opening in findings.openings { print_turns(opening, findings.turns, print) }
   }
 
   print(summary(findings))
@@ -148,15 +146,9 @@ fn share_line(lesson: Lesson, long_run: LongRun, order: Order, is_exact: Bool) -
 }
 
 // Prints the exact probability of every possible fortune after each turn.
-fn print_turns(
-  lesson: Lesson,
-  order: Order,
-  turns: Turns,
-  tosses: Tosses,
-  print: fn([u8]) fails io.Error,
-) {
-  name = orders.name(lesson.games, order)
-  var session = Session.new(lesson, order, tosses)
+fn print_turns(opening: Opening, turns: Turns, print: fn([u8]) fails io.Error) {
+  name = orders.name(opening.lesson.games, opening.order)
+  var session = Session.new(opening)
   for _ in 0..turns {
     game = session.next_game().name
     session.play()

@@ -1,10 +1,11 @@
 import ./games { Amount }
 import ./lessons
+import ./opening { Opening }
 import ./tosses { Tosses }
 
 fn film_of(start: Int, outcomes: Str, turns: Int) -> Film {
   lesson = lessons.parse("start {start}\ngame A\nalways: {outcomes}")
-  film.record(lesson, [0], turns, Tosses { seed: 1 })
+  film.record(Opening(lesson, [0], Tosses { seed: 1 }), turns)
 }
 
 expect [0, 1, 2, 3, 5, 6, 11, 501].map(n => round_number(n)) == [1, 1, 2, 5, 5, 10, 20, 1000]
@@ -64,7 +65,7 @@ test "the player and nearly all of the water are always in view" (
 
 test "a player whose run is far out in the tail is in view" {
   lesson = lessons.parse("game A\nalways: win {each(1, 1_000_000_000)} at 1/1000000, else lose 1")
-  shown = film.record(lesson, [0], 60, Tosses { given: List.filled(60, :won), seed: 1 })
+  shown = film.record(Opening(lesson, [0], Tosses { given: List.filled(60, :won), seed: 1 }), 60)
   staging = plan([shown])
   for scene in staging.scenes {
     expect scene.columns.high - scene.columns.low + 1 <= 100

@@ -1,8 +1,12 @@
 import ./lessons
+import ./opening { Opening }
 import ./tosses { Tosses }
 
 fn tank_of(outcomes: Str, turns: Int) -> Tank {
-  shown = film.record(lessons.parse("game A\nalways: {outcomes}"), [0], turns, Tosses { seed: 1 })
+  shown = film.record(
+    Opening(lessons.parse("game A\nalways: {outcomes}"), [0], Tosses { seed: 1 }),
+    turns,
+  )
   Tank.new(shown, staging.plan([shown]), 100.0)
 }
 

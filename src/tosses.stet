@@ -1,8 +1,5 @@
 // What moves the duck: the results that the class tossed for the first turns, and then a seed.
 import ./games { LastResult, Turns }
-import ./lessons { Lesson }
-import ./orders { Order }
-import ./player { Player }
 
 pub data Tosses { given: List<LastResult> = [], seed: Int }
 
@@ -42,25 +39,4 @@ pub fn parse(letters: Str, turns: Turns) -> List<LastResult> {
   }
 
   given
-}
-
-table verb(given: LastResult) -> Str {
-  :won     => "win"
-  :lost    => "lose"
-  :neither => "stay"
-}
-
-// Fails if this order's duck would have to make a move that has no chance.
-pub fn Tosses.check(self, lesson: Lesson, order: Order) {
-  var duck = Player.new(lesson.start, @seed)
-  for played, given in @given {
-    game = orders.next_game(lesson.games, order, played)
-    if not duck.can_follow(game, given) {
-      move = "{verb(given)} on turn {played + 1} of order {orders.name(lesson.games, order)}"
-      cause = "game {game.name} gives that no chance at fortune {duck.state.fortune}"
-      fail Unusable { reason: "the duck would have to {move}, and {cause}" }
-    }
-
-    duck.follow(game, given)
-  }
 }
