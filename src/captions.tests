@@ -1,16 +1,11 @@
-import ./opening { Opening }
-import ./tosses { Tosses }
-
-fn climb(turns: Int) -> Film {
-  film.record(Opening(lessons.parse("game A\nalways: win 2"), [0], Tosses { seed: 1 }), turns)
-}
+import ./film { film_of }
 
 expect shortened("a coin") == "a coin"
 expect shortened("é".repeat(61)) == "é".repeat(59) + "…"
 expect shortened("運".repeat(31)) == "運".repeat(29) + "…"
 
 test "each frame has its own readout, and only the last is seen without animation" {
-  shown = climb(3)
+  shown = film_of("win 2", 3)
   readouts = readout(shown, staging.plan([shown])).map(html => html.xml())
   expect readouts.map(text => text.starts_with("<g>")) == [false, false, false, true]
   expect readouts[0].contains("expected</tspan> 0.0000")
@@ -18,6 +13,6 @@ test "each frame has its own readout, and only the last is seen without animatio
 }
 
 test "the box goes back to the first letter when the order repeats" {
-  expect playing_track(3, staging.plan([climb(3)])).final_value() == "44 0"
-  expect playing_track(3, staging.plan([climb(4)])).final_value() == "0 0"
+  expect playing_track(3, staging.plan([film_of("win 2", 3)])).final_value() == "44 0"
+  expect playing_track(3, staging.plan([film_of("win 2", 4)])).final_value() == "0 0"
 }

@@ -5,6 +5,12 @@ import ./tosses { Tosses }
 
 const parrondo: Str = embed "../examples/parrondo.games"
 
+// Films a lone game that has only these outcomes. The tests of the drawing code use this.
+pub fn film_of(outcomes: Str, turns: Turns, start: Int = 0, seed: Int = 1) -> Film {
+  lesson = lessons.parse("start {start}\ngame A\nalways: {outcomes}")
+  record(Opening(lesson, [0], Tosses { seed }), turns)
+}
+
 fn is_near(a: F64, b: F64) -> Bool { (a - b).abs() < 1e-12 }
 
 fn Frame.volume(self, is_counted: fn(Flow) -> Bool) -> F64 {

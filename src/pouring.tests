@@ -1,16 +1,4 @@
-import ./film
-import ./lessons
-import ./staging
-import ./opening { Opening }
-import ./tosses { Tosses }
-
-fn tank_of(outcomes: Str, turns: Int) -> Tank {
-  shown = film.record(
-    Opening(lessons.parse("game A\nalways: {outcomes}"), [0], Tosses { seed: 1 }),
-    turns,
-  )
-  Tank.new(shown, staging.plan([shown]), 100.0)
-}
+import ./tank { tank_of }
 
 test "a column splits into a jet for each possible outcome, as thick as its chance" {
   tank = tank_of("win 2 at 1/4, win 1 at 0, else lose 1", 1)

@@ -1,24 +1,20 @@
+import ./film { film_of }
 import ./games { Amount }
 import ./lessons
 import ./opening { Opening }
 import ./tosses { Tosses }
 
-fn film_of(start: Int, outcomes: Str, turns: Int) -> Film {
-  lesson = lessons.parse("start {start}\ngame A\nalways: {outcomes}")
-  film.record(Opening(lesson, [0], Tosses { seed: 1 }), turns)
-}
-
 expect [0, 1, 2, 3, 5, 6, 11, 501].map(n => round_number(n)) == [1, 1, 2, 5, 5, 10, 20, 1000]
 
 test "large stakes get a column each, with no empty ones between" {
-  grid = plan([film_of(30, "win 100 at 1/2, else lose 100", 10)]).grid
+  grid = plan([film_of("win 100 at 1/2, else lose 100", 10, start: 30)]).grid
   expect grid == Grid { origin: 30, step: 100, stride: 100 }
   expect [-70, 30, 130].map(fortune => grid.column(fortune)) == [-1, 0, 1]
 }
 
 test "fortunes share columns when there are too many" {
   // About 250 fortunes are likely, so two to a column aren't enough.
-  grid = plan([film_of(7, "win 35 at 1/37, else lose 1", 60)]).grid
+  grid = plan([film_of("win 35 at 1/37, else lose 1", 60, start: 7)]).grid
   expect grid == Grid { origin: 5, step: 1, stride: 5 }
   expect [4, 5, 9, 10].map(fortune => grid.column(fortune)) == [-1, 0, 0, 1]
   expect grid.position(2.0) == 0.0
@@ -26,7 +22,7 @@ test "fortunes share columns when there are too many" {
 
 test "the scenes show every turn once, in order" {
   turns = each(1..30)
-  staging = plan([film_of(0, "stay", turns)])
+  staging = plan([film_of("stay", turns)])
   var next_turn = 1, time = 0.0
   for scene in staging.scenes {
     expect scene.turns.low == next_turn and scene.begins > time
@@ -46,7 +42,7 @@ test "the player and nearly all of the water are always in view" (
   loss: Stake,
   wins: Thousandths,
 ) {
-  shown = film_of(start, "win {gain} at {wins}/1000, else lose {loss}", 14)
+  shown = film_of("win {gain} at {wins}/1000, else lose {loss}", 14, start)
   staging = plan([shown])
   expect staging.grid.column(start) == 0
   for scene in staging.scenes {

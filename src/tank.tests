@@ -1,12 +1,9 @@
-import ./lessons
-import ./opening { Opening }
-import ./tosses { Tosses }
+import ./film { film_of }
+import ./games { Turns }
 
-fn tank_of(outcomes: Str, turns: Int) -> Tank {
-  shown = film.record(
-    Opening(lessons.parse("game A\nalways: {outcomes}"), [0], Tosses { seed: 1 }),
-    turns,
-  )
+// Shows a lone game that has only these outcomes, in a tank that's 100 high.
+pub fn tank_of(outcomes: Str, turns: Turns, start: Int = 0, seed: Int = 1) -> Tank {
+  shown = film_of(outcomes, turns, start, seed)
   Tank.new(shown, staging.plan([shown]), 100.0)
 }
 
