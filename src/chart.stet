@@ -6,7 +6,7 @@ import ./lessons { Lesson }
 import ./lineup { Lineup, Role }
 import ./palette
 import ./spacing
-import ./staging { Staging }
+import ./staging { Staging, round_number }
 import ./tank { settled }
 
 const width = 260.0
@@ -35,7 +35,7 @@ fn Axis.covering(gains: [F64], height: F64) -> Axis {
     if places > 0 { places -= 1 }
   }
 
-  step = unit * F64(staging.round_number(whole(((highest - lowest) / unit / 6.0).ceil())))
+  step = unit * F64(round_number(whole(((highest - lowest) / unit / 6.0).ceil())))
   (low, high) = (whole((lowest / step).floor()), whole((highest / step).ceil()))
   if low == high {
     Axis { low: -1, high: 1, step: 1.0, places, height }
@@ -52,14 +52,14 @@ fn gains(film: Film, start: Int) -> List<F64> {
   film.frames.map(frame => frame.expected.minus(start).to_float())
 }
 
-fn x_of(turn: Int, plan: Staging) -> F64 { F64(turn) / F64(plan.turns) * width }
+fn x_of(turn: Int, staging: Staging) -> F64 { F64(turn) / F64(staging.turns) * width }
 
 // `ys` has the curve's place after each turn, from the start.
 type Curve { role: Role, ys: List<F64> }
 
 fn Curve.color(self) -> Str { palette.of(@role).main }
 
-pub fn draw(lesson: Lesson, films: [Film], lineup: Lineup, plan: Staging) -> Html {
+pub fn draw(lesson: Lesson, films: [Film], lineup: Lineup, staging: Staging) -> Html {
   (start, height) = (lesson.start, F64(height_for(lesson)))
   axis = Axis.covering(films.flat_map(film => gains(film, start)), height)
   curves = films.map(film => {
@@ -68,19 +68,19 @@ pub fn draw(lesson: Lesson, films: [Film], lineup: Lineup, plan: Staging) -> Htm
 
   alone = curves.filter(curve => curve.role is :alone(_))
   mixed = curves.filter(curve => curve.role is not :alone(_))
-  offsets = letter_offsets(alone, height, plan)
+  offsets = letter_offsets(alone, height, staging)
   letters = List.filled_by(alone.size, at => {
-    alone[at].carry(letter(lesson, alone[at], offsets[at], plan), plan)
+    alone[at].carry(letter(lesson, alone[at], offsets[at], staging), staging)
   })
 
-  dots = mixed.map(curve => curve.carry(mixed_dot(curve), plan))
-  revealed = progress_track(plan, turn => [x_of(turn, plan)])
+  dots = mixed.map(curve => curve.carry(mixed_dot(curve), staging))
+  revealed = progress_track(staging, turn => [x_of(turn, staging)])
   """
     {grid_lines(axis)}
     <text class="tick" y="{height + 20.0}">start</text>
-    <text class="tick" x="{width}" y="{height + 20.0}" text-anchor="end">turn {plan.turns}</text>
+    <text class="tick" x="{width}" y="{height + 20.0}" text-anchor="end">turn {staging.turns}</text>
     <clipPath id="revealed"><rect y="-10" width="{width}" height="{height + 20.0}">{revealed.animate("width")}</rect></clipPath>
-    <g class="curves" clip-path="url(#revealed)">{strokes(curves, plan)}</g>
+    <g class="curves" clip-path="url(#revealed)">{strokes(curves, staging)}</g>
     {letters}{dots}
     """
 }
@@ -107,15 +107,15 @@ fn label(gain: F64, places: Size) -> Text {
   "{sign}{number(gain, places)}"
 }
 
-fn Curve.path(self, plan: Staging) -> Text {
-  points = List.filled_by(@ys.size, turn => "{number(x_of(turn, plan))} {number(@ys[turn])}")
+fn Curve.path(self, staging: Staging) -> Text {
+  points = List.filled_by(@ys.size, turn => "{number(x_of(turn, staging))} {number(@ys[turn])}")
   "M{points.join("L")}"
 }
 
 // Games that share a whole curve take turns to color it. A leader that overtakes the best order may
 // play just the same games for the turns that are shown, so its curve is always dashed.
-fn strokes(curves: [Curve], plan: Staging) -> List<Html> {
-  paths = curves.map(curve => curve.path(plan))
+fn strokes(curves: [Curve], staging: Staging) -> List<Html> {
+  paths = curves.map(curve => curve.path(staging))
   List.filled_by(curves.size, at => {
     (color, path) = (curves[at].color(), paths[at])
     beneath = paths[..at].count(other => other == path)
@@ -133,8 +133,8 @@ fn strokes(curves: [Curve], plan: Staging) -> List<Html> {
 }
 
 // Moves a shape along with the end of the curve.
-fn Curve.carry(self, shape: Html, plan: Staging) -> Html {
-  progress_track(plan, turn => [x_of(turn, plan), @ys[turn]]).transform("translate", shape)
+fn Curve.carry(self, shape: Html, staging: Staging) -> Html {
+  progress_track(staging, turn => [x_of(turn, staging), @ys[turn]]).transform("translate", shape)
 }
 
 // A mixed order's color is its own. A leader's dot is a ring, which hides nothing beneath it.
@@ -150,8 +150,8 @@ fn mixed_dot(curve: Curve) -> Html {
 type Offset { time: F64, below: F64 }
 
 // Games may share a color or a curve, so each has its letter, which a thin line ties to its dot.
-fn letter(lesson: Lesson, curve: Curve, offsets: [Offset], plan: Staging) -> Html {
-  var tip = Track.new(plan.duration), place = Track.new(plan.duration)
+fn letter(lesson: Lesson, curve: Curve, offsets: [Offset], staging: Staging) -> Html {
+  var tip = Track.new(staging.duration), place = Track.new(staging.duration)
   for offset in offsets {
     tip.add(offset.time, [offset.below])
     place.add(offset.time, [letter_lead, offset.below])
@@ -167,10 +167,10 @@ fn letter(lesson: Lesson, curve: Curve, offsets: [Offset], plan: Staging) -> Htm
 
 // Keeps each curve's letter clear of the others at all times. So when curves cross, their letters
 // don't slide past each other, but change places at once, halfway through the turn.
-fn letter_offsets(curves: [Curve], height: F64, plan: Staging) -> List<List<Offset>> {
+fn letter_offsets(curves: [Curve], height: F64, staging: Staging) -> List<List<Offset>> {
   var offsets = List.filled(curves.size, List<Offset>())
   var before = List.filled_by(curves.size, at => at).sorted_by(at => curves[at].ys[1])
-  for scene in plan.scenes {
+  for scene in staging.scenes {
     for turn in scene.turns.low..=scene.turns.high {
       after = before.sorted_by(at => curves[at].ys[turn])
       for (along, has_crossed) in [(0.0, false), (0.5, false), (0.5, true), (1.0, true)] {
@@ -194,9 +194,9 @@ fn letter_offsets(curves: [Curve], height: F64, plan: Staging) -> List<List<Offs
 }
 
 // Moves from each turn's value to the next while the water pours.
-fn progress_track(plan: Staging, value_after: fn(Int) -> List<F64>) -> Track {
-  var track = Track.new(plan.duration)
-  for scene in plan.scenes {
+fn progress_track(staging: Staging, value_after: fn(Int) -> List<F64>) -> Track {
+  var track = Track.new(staging.duration)
+  for scene in staging.scenes {
     for turn in scene.turns.low..=scene.turns.high {
       track.add(scene.time(turn, 0.0), value_after(turn - 1))
       track.add(scene.time(turn, settled), value_after(turn))

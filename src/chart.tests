@@ -25,7 +25,7 @@ test "every gain is inside the plot" (a: Int, b: Int, divisor: u32) {
 fn chart_of(games: Str, roles: [(Order, Role)]) -> Text {
   (lesson, lineup) = (lessons.parse(games), Lineup { roles: Map.of_pairs(roles) })
   films = lineup.orders().map(order => film.record(Opening(lesson, order, Tosses { seed: 1 }), 2))
-  draw(lesson, films, lineup, staging.plan(films)).text()
+  draw(lesson, films, lineup, Staging(films)).text()
 }
 
 test "a curve shows the gain since the start" {

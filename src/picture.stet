@@ -38,13 +38,13 @@ const line_height = 22
 pub fn draw(findings: Findings) -> Text {
   Findings { lesson, turns, search: found, long_run, tosses, .. } = findings
   films = findings.openings.map(opening => film.record(opening, turns))
-  plan = staging.plan(films)
+  staging = Staging(films)
   added_height = if long_run is none { 0 } else { line_height }
   header_height = plain_header_height + added_height
   card_height = max(220, 660 / films.size) + added_height
-  side = side_cards(findings, films, plan, films.size * card_height - gap)
+  side = side_cards(findings, films, staging, films.size * card_height - gap)
   tank_height = F64(card_height - gap - added_height - above_tank - below_tank)
-  tanks = (take films).map(shown => Tank.new(shown, plan, tank_height))
+  tanks = (take films).map(shown => Tank.new(shown, staging, tank_height))
   height = header_height + tanks.size * card_height + footer_height
 
   var cards = List<Html>()
@@ -68,10 +68,10 @@ pub fn draw(findings: Findings) -> Text {
     <rect width="{picture_width}" height="{height}" fill="#091324"/>
     <text class="title" x="{margin + 4}" y="44">Chance poured like water</text>
     <text x="{margin + 4}" y="71">{verdict}</text>{long_run_verdict}
-    <g transform="translate({picture_width - margin - 4} 44)">{captions.turn_counter(plan)}</g>
+    <g transform="translate({picture_width - margin - 4} 44)">{captions.turn_counter(staging)}</g>
     {cards}
     <g transform="translate({margin + card_width + gap} {header_height})">{side}</g>
-    <g transform="translate({margin + 4} {height - footer_height + 14})">{legend(plan.grid, tosses, turns)}</g>
+    <g transform="translate({margin + 4} {height - footer_height + 14})">{legend(staging.grid, tosses, turns)}</g>
     </svg>
 
     """
@@ -123,18 +123,18 @@ fn card(findings: Findings, shown: Tank, id: Int, height: Int) -> Html {
     """
 }
 
-fn side_cards(findings: Findings, films: [Film], plan: Staging, height: Int) -> Html {
+fn side_cards(findings: Findings, films: [Film], staging: Staging, height: Int) -> Html {
   Findings { lesson, search: found, lineup, .. } = findings
   chart_card_height = chart.height_for(lesson) + around_chart
   ranking_height = height - chart_card_height - gap
   """
     <rect class="card" width="{side_width}" height="{chart_card_height}" rx="12"/>
     <text class="heading" x="16" y="28">Expected gain</text>
-    <g transform="translate(62 78)">{chart.draw(lesson, films, lineup, plan)}</g>
+    <g transform="translate(62 78)">{chart.draw(lesson, films, lineup, staging)}</g>
     <g transform="translate(0 {chart_card_height + gap})">
     <rect class="card" width="{side_width}" height="{ranking_height}" rx="12"/>
     <text class="heading" x="16" y="28">Best of {found.trials.size.with_noun("order", "orders")}</text>
-    <text class="note" x="16" y="50">by expected fortune after {plan.turns.with_noun("turn", "turns")}</text>
+    <text class="note" x="16" y="50">by expected fortune after {staging.turns.with_noun("turn", "turns")}</text>
     {ranking_rows(findings, (ranking_height - 76) / ranking_row_height)}
     </g>
     """

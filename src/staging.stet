@@ -54,12 +54,13 @@ pub fn Scene.time(self, turn: Int, progress: F64) -> F64 {
 
 pub fn Scene.ends(self) -> F64 { @time(@turns.high, 1.0) }
 
-// Returns the frames that are seen in the scene, which include the one before its first turn.
-pub fn Scene.frames(self, film: Film) -> [Frame] { film.frames[@turns.low - 1..@turns.high + 1] }
+// Takes an item for each frame, and returns those that are seen in the scene. They include the one
+// before its first turn.
+pub fn Scene.seen<T>(self, by_frame: [T]) -> [T] { by_frame[@turns.low - 1..@turns.high + 1] }
 
 pub data Staging { grid: Grid, scenes: List<Scene>, turns: Int, duration: F64 }
 
-pub fn plan(films: [Film]) -> Staging {
+pub fn Staging.new(films: [Film]) -> Staging {
   turns = films[0].frames.size - 1
   grid = choose_grid(films, turns)
   var scenes = List<Scene>(), first = 1, begins = opening_pause

@@ -5,7 +5,7 @@ import ./animation { Track, number }
 import ./film { Film }
 import ./staging { Scene, Span, Staging, round_number }
 
-pub const width = 780.0
+pub const width = 780
 
 // The share of a column's width that's glass, with the rest left as a gap.
 const glass_share = 0.88
@@ -19,7 +19,9 @@ pub const settled = 0.85
 // How a scene looks in one tank. `ceiling` is the probability that fills a column to the brim.
 pub data Camera { scene: Scene, ceiling: F64, height: F64 }
 
-pub fn Camera.pitch(self) -> F64 { width / F64(@scene.columns.high - @scene.columns.low + 1) }
+pub fn Camera.pitch(self) -> F64 {
+  F64(width) / F64(@scene.columns.high - @scene.columns.low + 1)
+}
 
 pub fn Camera.x(self, column: F64) -> F64 { (column - F64(@scene.columns.low) + 0.5) * @pitch() }
 
@@ -31,7 +33,7 @@ pub data Tank { film: Film, staging: Staging, cameras: List<Camera>, levels: Lis
 pub fn Tank.new(take film: Film, staging: Staging, height: F64) -> Tank {
   levels = film.frames.map(frame => staging.grid.levels(frame))
   cameras = staging.scenes.map(scene => {
-    seen = levels[scene.turns.low - 1..scene.turns.high + 1].flat_map(frame => frame.values())
+    seen = scene.seen(levels).flat_map(frame => frame.values())
     peak = seen.max() else panic("there's always some water")
     Camera { scene, ceiling: ceiling_for(peak), height }
   })
@@ -129,7 +131,7 @@ fn Tank.fortune_axis(self, camera: Camera) -> List<Html> {
   digits =
     max("{grid.lowest_fortune(columns.low)}".size, "{grid.lowest_fortune(columns.high)}".size)
   label_width = 20 + 8 * digits
-  spacing = round_number(((columns.high - columns.low + 1) * label_width).ceil_div(780))
+  spacing = round_number(((columns.high - columns.low + 1) * label_width).ceil_div(width))
   var labels = List<Html>()
   for column in columns.low..=columns.high {
     fortune = grid.lowest_fortune(column)

@@ -4,7 +4,7 @@ import ./games { Turns }
 // Shows a lone game that has only these outcomes, in a tank that's 100 high.
 pub fn tank_of(outcomes: Str, turns: Turns, start: Int = 0, seed: Int = 1) -> Tank {
   shown = film_of(outcomes, turns, start, seed)
-  Tank.new(shown, staging.plan([shown]), 100.0)
+  Tank.new(shown, Staging([shown]), 100.0)
 }
 
 test "a column's height is its probability once each turn has settled" {
