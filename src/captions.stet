@@ -22,12 +22,7 @@ pub const digit_width = 9
 
 // Shows each frame's caption from the moment that its turn reaches `progress`.
 fn for_each_frame(staging: Staging, progress: F64, caption: fn(Int) -> Html) -> List<Html> {
-  var times: List<F64> = [0.0]
-  for scene in staging.scenes {
-    for turn in scene.turns.low..=scene.turns.high { times.push(scene.time(turn, progress)) }
-  }
-
-  times.push(staging.duration)
+  times = [0.0] + staging.beats().map(beat => beat.time(progress)) + [staging.duration]
   List.filled_by(staging.turns + 1, turn => {
     animation.between(times[turn], times[turn + 1], staging.duration, caption(turn))
   })
@@ -112,12 +107,10 @@ fn letters(lesson: Lesson, film: Film, staging: Staging) -> Html {
 
 fn playing_track(length: Int, staging: Staging) -> Track {
   var track = Track.new(staging.duration)
-  for scene in staging.scenes {
-    for turn in scene.turns.low..=scene.turns.high {
-      x = F64((turn - 1) % length * letter_pitch)
-      track.add(scene.time(turn, 0.0), [x, 0.0])
-      track.add(scene.time(turn, tank.settled), [x, 0.0])
-    }
+  for beat in staging.beats() {
+    x = F64((beat.turn - 1) % length * letter_pitch)
+    track.add(beat.time(0.0), [x, 0.0])
+    track.add(beat.time(tank.settled), [x, 0.0])
   }
 
   track

@@ -6,7 +6,7 @@ import ./lessons { Lesson }
 import ./lineup { Lineup, Role }
 import ./palette
 import ./spacing
-import ./staging { Staging, round_number }
+import ./staging { Beat, Staging, round_number }
 import ./tank { settled }
 
 const width = 260.0
@@ -168,39 +168,47 @@ fn letter(lesson: Lesson, curve: Curve, offsets: [Offset], staging: Staging) -> 
 // Keeps each curve's letter clear of the others at all times. So when curves cross, their letters
 // don't slide past each other, but change places at once, halfway through the turn.
 fn letter_offsets(curves: [Curve], height: F64, staging: Staging) -> List<List<Offset>> {
-  var offsets = List.filled(curves.size, List<Offset>())
+  var column = LetterColumn { curves, height, offsets: List.filled(curves.size, List<Offset>()) }
   var before = List.filled_by(curves.size, at => at).sorted_by(at => curves[at].ys[1])
-  for scene in staging.scenes {
-    for turn in scene.turns.low..=scene.turns.high {
-      after = before.sorted_by(at => curves[at].ys[turn])
-      for (along, has_crossed) in [(0.0, false), (0.5, false), (0.5, true), (1.0, true)] {
-        if along == 0.5 and after == before { continue }
-        from_top = if has_crossed { after } else { before }
-        ends =
-          from_top.map(at => (1.0 - along) * curves[at].ys[turn - 1] + along * curves[at].ys[turn])
-        for rank, y in spacing.spread(ends, F64(letter_pitch), height) {
-          offsets[from_top[rank]].push(Offset {
-            time: scene.time(turn, along * settled),
-            below: y - ends[rank],
-          })
-        }
-      }
-
-      before = after
+  for beat in staging.beats() {
+    after = before.sorted_by(at => curves[at].ys[beat.turn])
+    column.stack(before, beat, 0.0)
+    if after != before {
+      column.stack(before, beat, 0.5)
+      column.stack(after, beat, 0.5)
     }
+
+    column.stack(after, beat, 1.0)
+    before = after
   }
 
-  offsets
+  take column.offsets
+}
+
+// `offsets` has a list for each curve's letter, in order of time.
+type LetterColumn { curves: [Curve], height: F64, offsets: List<List<Offset>> }
+
+// Places the letters in the sequence `from_top`, for when the curves are this far along their turn.
+fn LetterColumn.stack(edit self, from_top: [Int], beat: Beat, along: F64) {
+  ends = from_top.map(at => @curves[at].y_during(beat.turn, along))
+  for rank, y in spacing.spread(ends, F64(letter_pitch), @height) {
+    @offsets[from_top[rank]].push(Offset {
+      time: beat.time(along * settled),
+      below: y - ends[rank],
+    })
+  }
+}
+
+fn Curve.y_during(self, turn: Int, along: F64) -> F64 {
+  (1.0 - along) * @ys[turn - 1] + along * @ys[turn]
 }
 
 // Moves from each turn's value to the next while the water pours.
 fn progress_track(staging: Staging, value_after: fn(Int) -> List<F64>) -> Track {
   var track = Track.new(staging.duration)
-  for scene in staging.scenes {
-    for turn in scene.turns.low..=scene.turns.high {
-      track.add(scene.time(turn, 0.0), value_after(turn - 1))
-      track.add(scene.time(turn, settled), value_after(turn))
-    }
+  for beat in staging.beats() {
+    track.add(beat.time(0.0), value_after(beat.turn - 1))
+    track.add(beat.time(settled), value_after(beat.turn))
   }
 
   track

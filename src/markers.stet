@@ -20,23 +20,21 @@ fn perch(tank: Tank, camera: Camera, turn: Int) -> (F64, F64) {
 
 fn duck_track(tank: Tank) -> Track {
   var track = Track.new(tank.staging.duration)
-  for camera in tank.cameras {
-    for turn in camera.scene.turns.low..=camera.scene.turns.high {
-      (from_x, from_y) = perch(tank, camera, turn - 1)
-      (to_x, to_y) = perch(tank, camera, turn)
+  for beat in tank.staging.beats() {
+    (from_x, from_y) = perch(tank, tank.camera(beat), beat.turn - 1)
+    (to_x, to_y) = perch(tank, tank.camera(beat), beat.turn)
 
-      // The more the two levels differ, the higher it has to jump to come down on the second.
-      hop = hop_height + (to_y - from_y).abs() * 0.3
-      for step in 0..=hop_steps {
-        along = F64(step) / F64(hop_steps)
-        x = from_x + (to_x - from_x) * along
-        y = from_y + (to_y - from_y) * along - hop * 4.0 * along * (1.0 - along)
-        track.add(camera.scene.time(turn, along * settled), [x, y])
-      }
+    // The more the two levels differ, the higher it has to jump to come down on the second.
+    hop = hop_height + (to_y - from_y).abs() * 0.3
+    for step in 0..=hop_steps {
+      along = F64(step) / F64(hop_steps)
+      x = from_x + (to_x - from_x) * along
+      y = from_y + (to_y - from_y) * along - hop * 4.0 * along * (1.0 - along)
+      track.add(beat.time(along * settled), [x, y])
     }
 
-    (x, y) = perch(tank, camera, camera.scene.turns.high)
-    track.add(camera.scene.ends(), [x, y])
+    // It rests there until the camera zooms.
+    if beat.ends_scene() { track.add(beat.scene.ends(), [to_x, to_y]) }
   }
 
   track
@@ -52,14 +50,12 @@ fn expected_x(tank: Tank, camera: Camera, turn: Int) -> F64 {
 // Follows the expected fortune after the turn that `turn_shown` picks for each turn.
 fn fortune_track(tank: Tank, turn_shown: fn(Int) -> Int) -> Track {
   var track = Track.new(tank.staging.duration)
-  for camera in tank.cameras {
-    scene = camera.scene
-    for turn in scene.turns.low..=scene.turns.high {
-      track.add(scene.time(turn, 0.0), [expected_x(tank, camera, turn_shown(turn - 1)), 0.0])
-      track.add(scene.time(turn, settled), [expected_x(tank, camera, turn_shown(turn)), 0.0])
-    }
-
-    track.add(scene.ends(), [expected_x(tank, camera, turn_shown(scene.turns.high)), 0.0])
+  for beat in tank.staging.beats() {
+    from = expected_x(tank, tank.camera(beat), turn_shown(beat.turn - 1))
+    to = expected_x(tank, tank.camera(beat), turn_shown(beat.turn))
+    track.add(beat.time(0.0), [from, 0.0])
+    track.add(beat.time(settled), [to, 0.0])
+    if beat.ends_scene() { track.add(beat.scene.ends(), [to, 0.0]) }
   }
 
   track

@@ -26,23 +26,18 @@ fn jets(tank: Tank, turn: Int) -> List<Jet> {
 pub fn draw(tank: Tank) -> List<Html> {
   duration = tank.staging.duration
   dash = 100.0 * drained / first_landing
-  var turns = List<Html>()
-  for camera in tank.cameras {
-    for turn in camera.scene.turns.low..=camera.scene.turns.high {
-      (begins, ends) = (camera.scene.time(turn, 0.0), camera.scene.time(turn, settled))
-      var slide = Track.new(duration)
-      slide.add(begins, [dash])
-      slide.add(ends, [-100.0])
-      arches = jets(tank, turn).filter_map(jet => arch(tank, camera, turn, jet))
-      contents: Html = """
-        <g stroke-dasharray="{number(dash)} 400">{slide.animate("stroke-dashoffset")}{arches}</g>
+  tank.staging.beats().map(beat => {
+    (begins, ends) = (beat.time(0.0), beat.time(settled))
+    var slide = Track.new(duration)
+    slide.add(begins, [dash])
+    slide.add(ends, [-100.0])
+    arches = jets(tank, beat.turn).filter_map(jet => arch(tank, tank.camera(beat), beat.turn, jet))
+    contents: Html = """
+      <g stroke-dasharray="{number(dash)} 400">{slide.animate("stroke-dashoffset")}{arches}</g>
 
-        """
-      turns.push(animation.between(begins, ends, duration, contents))
-    }
-  }
-
-  turns
+      """
+    animation.between(begins, ends, duration, contents)
+  })
 }
 
 // Returns none for a jet that wouldn't be seen.

@@ -45,10 +45,10 @@ pub fn Span.has(self, n: Int) -> Bool { @low <= n <= @high }
 pub fn Span.including(self, n: Int) -> Span { Span { low: min(@low, n), high: max(@high, n) } }
 
 // A run of turns during which the camera keeps still. It zooms between one scene and the next.
-pub data Scene { turns: Span, columns: Span, begins: F64, turn_time: F64 }
+// Scenes are numbered from 0.
+pub data Scene { number: Size, turns: Span, columns: Span, begins: F64, turn_time: F64 }
 
-// Returns the time at which `progress`, from 0 to 1, of a turn has been shown.
-pub fn Scene.time(self, turn: Int, progress: F64) -> F64 {
+fn Scene.time(self, turn: Int, progress: F64) -> F64 {
   @begins + (F64(turn - @turns.low) + progress) * @turn_time
 }
 
@@ -57,6 +57,14 @@ pub fn Scene.ends(self) -> F64 { @time(@turns.high, 1.0) }
 // Takes an item for each frame, and returns those that are seen in the scene. They include the one
 // before its first turn.
 pub fn Scene.seen<T>(self, by_frame: [T]) -> [T] { by_frame[@turns.low - 1..@turns.high + 1] }
+
+// The showing of one turn.
+pub data Beat { turn: Int, scene: Scene }
+
+// Returns the time at which `progress`, from 0 to 1, of the turn has been shown.
+pub fn Beat.time(self, progress: F64) -> F64 { @scene.time(@turn, progress) }
+
+pub fn Beat.ends_scene(self) -> Bool { @turn == @scene.turns.high }
 
 pub data Staging { grid: Grid, scenes: List<Scene>, turns: Int, duration: F64 }
 
@@ -69,6 +77,7 @@ pub fn Staging.new(films: [Film]) -> Staging {
     last = if first * 3 > turns { turns } else { first * 2 + 1 }
     fortunes = fortunes_to_show(films, last)
     scene = Scene {
+      number: scenes.size,
       turns: Span { low: first, high: last },
       columns: with_margin(grid.column(fortunes.low), grid.column(fortunes.high)),
       begins,
@@ -81,6 +90,17 @@ pub fn Staging.new(films: [Film]) -> Staging {
   }
 
   Staging { grid, scenes, turns, duration: begins + closing_pause }
+}
+
+// Returns a beat for each turn, from the first to the last.
+pub fn Staging.beats(self) -> List<Beat> {
+  var beats = List<Beat>()
+  beats.reserve(@turns)
+  for scene in @scenes {
+    for turn in scene.turns.low..=scene.turns.high { beats.push(Beat { turn, scene }) }
+  }
+
+  beats
 }
 
 fn with_margin(low: Int, high: Int) -> Span {

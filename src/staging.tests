@@ -33,6 +33,17 @@ test "the scenes show every turn once, in order" {
   expect next_turn == turns + 1 and time < staging.duration
 }
 
+test "each turn has a beat in its own scene, and the beats never go back in time" {
+  turns = each(1..30)
+  staging = Staging([film_of("stay", turns)])
+  beats = staging.beats()
+  expect beats.map(beat => beat.turn) == List.filled_by(turns, at => at + 1)
+  expect beats.all(beat => staging.scenes[beat.scene.number].turns.has(beat.turn))
+  expect beats.filter(beat => beat.ends_scene()).map(beat => beat.time(1.0))
+    == staging.scenes.map(scene => scene.ends())
+  for at in 1..turns { expect beats[at - 1].time(1.0) <= beats[at].time(0.0) }
+}
+
 type Stake = Amount where it >= 1
 type Thousandths = Int where 0 <= it <= 1000
 

@@ -3,7 +3,7 @@
 import markup
 import ./animation { Track, number }
 import ./film { Film }
-import ./staging { Scene, Span, Staging, round_number }
+import ./staging { Beat, Scene, Span, Staging, round_number }
 
 pub const width = 780
 
@@ -45,6 +45,8 @@ fn ceiling_for(peak: F64) -> F64 {
   [0.02, 0.04, 0.06, 0.1, 0.16, 0.2, 0.3, 0.4, 0.5, 0.6, 0.8].first_where(c => c >= peak) else 1.0
 }
 
+pub fn Tank.camera(self, beat: Beat) -> Camera { @cameras[beat.scene.number] }
+
 pub fn Tank.level(self, turn: Int, column: Int) -> F64 { @levels[turn].get(column) else 0.0 }
 
 // Returns a column's level partway through a turn.
@@ -75,11 +77,9 @@ pub fn Tank.water(self, fill: Str) -> Html {
 
 fn Tank.level_track(self, column: Int) -> Track {
   var track = Track.new(@staging.duration, 4)
-  for scene in @staging.scenes {
-    for turn in scene.turns.low..=scene.turns.high {
-      for progress in [0.0, first_landing, drained, settled] {
-        track.add(scene.time(turn, progress), [@level_during(turn, column, progress)])
-      }
+  for beat in @staging.beats() {
+    for progress in [0.0, first_landing, drained, settled] {
+      track.add(beat.time(progress), [@level_during(beat.turn, column, progress)])
     }
   }
 
