@@ -44,12 +44,11 @@ pub fn draw(findings: Findings) -> Text {
   card_height = max(220, 660 / films.size) + added_height
   side = side_cards(findings, films, staging, films.size * card_height - gap)
   tank_height = F64(card_height - gap - added_height - above_tank - below_tank)
-  tanks = (take films).map(shown => Tank.new(shown, staging, tank_height))
-  height = header_height + tanks.size * card_height + footer_height
+  height = header_height + films.size * card_height + footer_height
 
   var cards = List<Html>()
-  for at, shown in tanks {
-    contents = card(findings, shown, at, card_height - gap)
+  for at, shown in take films {
+    contents = card(findings, Tank.new(shown, staging, tank_height), at, card_height - gap)
     cards.push(
       "<g transform='translate({margin} {header_height + at * card_height})'>{contents}</g>\n"
     )
