@@ -112,10 +112,15 @@ test "the picture compares the best order with each game alone" with scenarios {
 }
 
 test "a refused file leaves the last picture alone" with scenarios {
+  earlier = "<svg>an earlier picture</svg>"
   with_tool(() => {
-    scenarios.write_file("chance.svg", "an earlier picture")
+    scenarios.write_file("chance.svg", earlier)
     expect run_command("broken").exit_code == 1
-    expect saved("chance.svg") == "an earlier picture"
+    expect saved("chance.svg") == earlier
+
+    // It does count as a picture, since good games replace it.
+    expect run_command("parity -t 1 -l 1").exit_code == 0
+    expect saved("chance.svg").contains(">A alone<")
   })
 }
 
