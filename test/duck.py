@@ -1,5 +1,5 @@
 #!/usr/bin/env python3
-# Runs reference.py's checks with --duck, and tries letters that have no chance.
+# Checks the built program against the model with --duck, and tries letters that have no chance.
 import random
 import subprocess
 import sys
@@ -8,7 +8,7 @@ from pathlib import Path
 
 sys.dont_write_bytecode = True
 import model
-from reference import check, check_all, run, solve
+from checks import check, check_all, run, solve
 
 
 def check_refusal(lesson, options, letters, order):

@@ -1,5 +1,5 @@
 # A plain model of the games, written from README.md with Python's own fractions, and the lessons
-# that reference.py tries. Each part of a lesson is built along with the text that spells it.
+# that the scripts try. Each part of a lesson is built along with the text that spells it.
 import operator
 import random
 from collections import defaultdict, namedtuple
