@@ -43,6 +43,12 @@ for out, errors in [("plain.svg", b""), ("/dev/null", b""), ("/dev/stderr", pict
     assert run_redirected(out) == (report, errors), out
 assert run("/dev/null", DEVNULL) == (None, b"")
 
+# A report that's lost is an error.
+if Path("/dev/full").is_char_device():
+    with open("/dev/full", "wb") as full:
+        done = subprocess.run([os.environ["PROGRAM"]], stdout=full, stderr=PIPE)
+    assert done.returncode == 3 and b"the output is incomplete" in done.stderr
+
 # This is what a shell passes for >(command).
 with subprocess.Popen(["cat"], stdin=PIPE, stdout=PIPE) as reader:
     pipe = reader.stdin.fileno()
@@ -62,6 +68,14 @@ for out in ["notes", notes.resolve(), "link-to-notes", "other-name"]:
 with notes.open("ab") as file:
     done = subprocess.run([*COMMAND, "--out=notes"], stdout=file, stderr=PIPE)
 assert done.returncode == 2 and notes.read_bytes() == NOTES
+
+# The picture doesn't replace the games, even by way of a link.
+GAMES = b"game A\nalways: stay\n"
+Path("games").write_bytes(GAMES)
+os.symlink("games", "link-to-games")
+done = subprocess.run([*COMMAND, "games", "--out=link-to-games"], capture_output=True)
+assert done.returncode == 2 and b"would overwrite the games" in done.stderr
+assert Path("games").read_bytes() == GAMES
 
 # A standard stream replaces nothing, so it may add the picture to a log.
 for out in ["/dev/stdout", "/dev/fd/1", "link-to-stdout", "link-to-notes", "/dev/stderr"]:
