@@ -156,6 +156,7 @@ proof fn remainders_flow_like_paths(
   claim paths_excess(later, modulus)
       == game.whole.value() * paths_excess(paths, modulus)
         + turn_excess(entries, game, modulus) by {
+    // The lemma says the same of the excess for any target.
     paths_go_by_remainder(paths, games, game, modulus, State { fortune: 0, last: :neither })
     same_sums(before, remainders_of(paths, modulus), (fortune, last) => {
       outcomes_excess(odds(game, fortune, last), fortune, modulus)
